@@ -1,0 +1,21 @@
+# Notes
+
+## Open questions
+SPEC.md is silent on these, so each has the answer that seemed safest.
+
+- **Which state does a plan identify?** The one that the device is in when the plan ends, since
+  that's what a driver needs to carry on. It may have been in another when the plan began.
+- **What's possible after an observation that fits no state?** Every state. The description or an
+  earlier report was wrong, so the old set can't be trusted to keep commands safe.
+- **Does a plan have to survive more lost commands?** No. Nothing can be guaranteed over a link that
+  may lose everything, so a plan supposes that its own commands arrive. If one times out, the driver
+  reports that, and the tracker says whether the plan still applies.
+- **Can a command arrive late?** It's taken to arrive before whatever is reported next, or never. A
+  link that reorders commands has to report them together, as a gap.
+
+## Rules that must always hold
+1. If my description and reports are accurate, the device's true state is in the possible set.
+2. I'm never told to send a command that's forbidden in a state that's still possible.
+3. If what I saw fits no possible state, I'm told so, and only then.
+4. A plan or a sequence that I'm given reaches its goal, whichever possible state the device is in.
+5. I'm only told "impossible" if no budget would find a way. Running out of budget is another answer.
