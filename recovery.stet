@@ -4,12 +4,16 @@ pub module
 
 import ./src/description
 import ./src/device { Device }
+import ./src/reports
 
 pub type Description<S, C, R> = description.Description<S, C, R>
 pub type DescriptionError<S, C, R> = description.DescriptionError<S, C, R>
 pub type Drift<S> = description.Drift<S>
 pub type Move<S, C, R> = description.Move<S, C, R>
 pub type Unknown<S, C, R> = description.Unknown<S, C, R>
+
+pub type Report<S, C, R> = reports.Report<S, C, R>
+pub type ReportError<S, C, R> = reports.ReportError<S, C, R>
 
 // What's known about one device. Copies of a tracker share its description, so they're cheap.
 pub type Tracker<S: Key + Copy + Owned, C: Key + Copy + Owned, R: Key + Copy + Owned> {
@@ -22,6 +26,34 @@ pub fn Tracker.new(described: Description<S, C, R>) -> Tracker<S, C, R>
     fails DescriptionError<S, C, R> {
   device = Device.new(described)
   Tracker { possible: device.states, device: Frozen.of(device) }
+}
+
+// Takes in what was sent and seen. Reports have to come in the order in which things happened.
+//
+// If this fails, every state becomes possible. The description or some report was wrong, and the
+// device may have moved meanwhile, so the old states can't be trusted to keep a command safe.
+pub fn Tracker.report(edit self, report: Report<S, C, R>) fails ReportError<S, C, R> {
+  if reports.first_unknown(@device, report) is some(name) {
+    @forget()
+    fail :unknown(name)
+  }
+
+  after = reports.possible_after(@device, @possible, report)
+  if after.is_empty() {
+    before = @possible.keys()
+    @forget()
+    fail :contradiction(before)
+  }
+
+  @possible = after
+}
+
+// Makes every state possible again, as after a power cut or a repair.
+pub fn Tracker.forget(edit self) { @possible = @device.states }
+
+// The device's state, if only one is possible.
+pub fn Tracker.state(self) -> S? {
+  if @possible.size == 1 { @possible.key_at(0) } else { none }
 }
 
 // Whether the command is one of the device's, and is allowed in every state that's possible.

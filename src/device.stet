@@ -65,3 +65,43 @@ pub fn Device.first_unknown(self, states: [S], commands: [C], replies: [R]) -> U
 }
 
 pub fn Device.forbids(self, state: S, command: C) -> Bool { @forbidden.has((state, command)) }
+
+// Where the command can take the device from any of these states, if it gives one of these replies.
+pub fn Device.after(self, before: Set<S>, command: C, replies: Set<R>) -> Set<S> {
+  var after = Set<S>()
+  for state in before { @add_landings(edit after, state, command, replies) }
+  after
+}
+
+// These states, and all that can be reached from them by drifting and by any run of these commands.
+pub fn Device.spread(self, take start: Set<S>, commands: [C]) -> Set<S> {
+  // A Set keeps its order, so those from `done` on are still to be followed.
+  var reached = start, done = 0
+  while done < reached.size {
+    state = copy reached.key_at(done)
+    for drift in @drifts_from(state) { reached.add(drift.to) }
+    for command in commands { @add_landings(edit reached, state, command, @replies) }
+    done += 1
+  }
+
+  reached
+}
+
+fn Device.add_landings(self, edit landings: Set<S>, from: S, command: C, replies: Set<R>) {
+  moves = @moves_from(from, command)
+
+  // Nothing says what this forbidden command does, so it may do anything.
+  if moves.is_empty() and not replies.is_empty() and landings.size < @states.size {
+    landings.add_all(@states)
+  }
+
+  for move in moves {
+    if replies.has(move.reply) { landings.add(move.to) }
+  }
+}
+
+pub fn Device.moves_from(self, state: S, command: C) -> [Move<S, C, R>] {
+  @moves.get((state, command)) else []
+}
+
+pub fn Device.drifts_from(self, state: S) -> [Drift<S>] { @drifts.get(state) else [] }

@@ -1,5 +1,5 @@
 // Devices that several test files use.
-import recovery { Description, Drift, Move }
+import recovery { Description, Drift, Move, Tracker }
 
 pub type State = idle | armed | running
 pub type Command = arm | start | stop | status
@@ -27,4 +27,10 @@ pub fn laser() -> Description<State, Command, Reply> {
     forbidden: [(:running, :arm), (:running, :start)],
     drifts: [Drift { from: :running, to: :idle }],
   }
+}
+
+pub fn laser_in(states: List<State>) -> Tracker<State, Command, Reply> {
+  var tracker = Tracker.new(laser())
+  tracker.report(:saw(states))
+  tracker
 }
