@@ -25,7 +25,7 @@ pub type Tracker<S: Key + Copy + Owned, C: Key + Copy + Owned, R: Key + Copy + O
 pub fn Tracker.new(described: Description<S, C, R>) -> Tracker<S, C, R>
     fails DescriptionError<S, C, R> {
   device = Device.new(described)
-  Tracker { possible: device.states, device: Frozen.of(device) }
+  Tracker { possible: device.names.states, device: Frozen.of(device) }
 }
 
 // Takes in what was sent and seen. Reports have to come in the order in which things happened.
@@ -33,7 +33,7 @@ pub fn Tracker.new(described: Description<S, C, R>) -> Tracker<S, C, R>
 // If this fails, every state becomes possible. The description or some report was wrong, and the
 // device may have moved meanwhile, so the old states can't be trusted to keep a command safe.
 pub fn Tracker.report(edit self, report: Report<S, C, R>) fails ReportError<S, C, R> {
-  if reports.first_unknown(@device, report) is some(name) {
+  if reports.first_unknown(@device.names, report) is some(name) {
     @forget()
     fail :unknown(name)
   }
@@ -49,7 +49,7 @@ pub fn Tracker.report(edit self, report: Report<S, C, R>) fails ReportError<S, C
 }
 
 // Makes every state possible again, as after a power cut or a repair.
-pub fn Tracker.forget(edit self) { @possible = @device.states }
+pub fn Tracker.forget(edit self) { @possible = @device.names.states }
 
 // The device's state, if only one is possible.
 pub fn Tracker.state(self) -> S? {
@@ -58,5 +58,6 @@ pub fn Tracker.state(self) -> S? {
 
 // Whether the command is one of the device's, and is allowed in every state that's possible.
 pub fn Tracker.is_safe(self, command: C) -> Bool {
-  @device.commands.has(command) and @possible.all(state => not @device.forbids(state, command))
+  @device.names.commands.has(command)
+    and @possible.all(state => not @device.forbids(state, command))
 }

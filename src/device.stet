@@ -1,103 +1,125 @@
 // A description that has been checked, and indexed for the questions that are asked of it.
-import ./description { Description, DescriptionError, Drift, Move, Unknown }
+import ./description { Description, DescriptionError, Drift, Move }
+import ./names { Names }
 
 pub type Device<S: Key + Copy + Owned, C: Key + Copy + Owned, R: Key + Copy + Owned> {
-  pub readonly states: Set<S>,
-  pub readonly commands: Set<C>,
-  pub readonly replies: Set<R>,
+  pub readonly names: Names<S, C, R>,
   moves: Map<(S, C), List<Move<S, C, R>>>,
   drifts: Map<S, List<Drift<S>>>,
   forbidden: Set<(S, C)>,
 }
+  claim not @names.states.is_empty() and not @names.replies.is_empty()
+  claim every _, moves in @moves {
+    every move in moves {
+      @names.states.has(move.to) and @names.replies.has(move.reply)
+    }
+  }
+  claim every _, drifts in @drifts {
+    every drift in drifts { @names.states.has(drift.to) }
+  }
 
-pub fn Device.new(description: Description<S, C, R>) -> Device<S, C, R> {
+pub fn Device.new(description: Description<S, C, R>) -> Device<S, C, R>
+    fails DescriptionError<S, C, R> {
+  claim if succeeds { result.matches(description) }
+
   device = Device {
-    states: Set.of(description.states),
-    commands: Set.of(description.commands),
-    replies: Set.of(description.replies),
+    names: Names.of(description),
     moves: description.moves.group_by(move => (move.from, move.command)),
     drifts: description.drifts.group_by(drift => drift.from),
     forbidden: Set.of(description.forbidden),
   }
 
-  if device.first_mistake(description) is some(mistake) { fail mistake }
-  device
-}
-
-fn Device.first_mistake(self, description: Description<S, C, R>) -> DescriptionError<S, C, R>? {
-  if @states.is_empty() { return :no_states }
-  if @replies.is_empty() { return :no_replies }
-  for move in description.moves {
-    if @first_unknown([move.from, move.to], [move.command], [move.reply]) is some(name) {
-      return :unknown(name)
-    }
-  }
-
-  for (state, command) in description.forbidden {
-    if @first_unknown([state], [command], []) is some(name) { return :unknown(name) }
-  }
-
-  for drift in description.drifts {
-    if @first_unknown([drift.from, drift.to], [], []) is some(name) { return :unknown(name) }
-  }
-
   // To guess that such a command is ignored could lose the true state, and to guess that it's
   // forbidden could call a goal impossible because of a line that was forgotten.
-  for state in @states {
-    for command in @commands {
-      if not @moves.has((state, command)) and not @forbids(state, command) {
-        return :undescribed(state, command)
+  for state in device.names.states {
+    for command in device.names.commands {
+      if device.is_unpredictable(state, command) and not device.forbids(state, command) {
+        fail :undescribed(state, command)
       }
     }
   }
 
-  none
-}
-
-pub fn Device.first_unknown(self, states: [S], commands: [C], replies: [R]) -> Unknown<S, C, R>? {
-  if states.first_where(state => not @states.has(state)) is some(state) { return :state(state) }
-  if commands.first_where(command => not @commands.has(command)) is some(command) {
-    return :command(command)
-  }
-
-  if replies.first_where(reply => not @replies.has(reply)) is some(reply) { return :reply(reply) }
-  none
+  device
 }
 
 pub fn Device.forbids(self, state: S, command: C) -> Bool { @forbidden.has((state, command)) }
 
 // Where the command can take the device from any of these states, if it gives one of these replies.
 pub fn Device.after(self, before: Set<S>, command: C, replies: Set<R>) -> Set<S> {
+  claim every to: S {
+    result.has(to) == any from in before { @can_lead(from, command, replies, to) }
+  }
+
   var after = Set<S>()
-  for state in before { @add_landings(edit after, state, command, replies) }
+  if replies.is_empty() { return after }
+  for state in before {
+    invariant every to in after {
+      any from in before { @can_lead(from, command, replies, to) }
+    }
+
+    invariant every from in before {
+      every to: S {
+        if not _rest.has(from) and @can_lead(from, command, replies, to) { after.has(to) }
+      }
+    }
+
+    if @is_unpredictable(state, command) { return @names.states }
+    after.extend(@landings(state, command, replies))
+  }
+
   after
+}
+
+fn Device.landings(self, from: S, command: C, replies: Set<R>) -> List<S> {
+  claim every to: S {
+    @is_unpredictable(from, command) or result.has(to) == @can_lead(from, command, replies, to)
+  }
+
+  @moves_from(from, command).filter(move => replies.has(move.reply)).map(move => move.to)
 }
 
 // These states, and all that can be reached from them by drifting and by any run of these commands.
 pub fn Device.spread(self, take start: Set<S>, commands: [C]) -> Set<S> {
+  claim result.has_all(old start) and @is_closed(result, commands)
+  claim @is_forced(old start, commands, result)
+
   // A Set keeps its order, so those from `done` on are still to be followed.
   var reached = start, done = 0
   while done < reached.size {
+    invariant 0 <= done <= reached.size and reached.has_all(old start)
+    invariant @is_forced(old start, commands, reached)
+    invariant every at in 0..done {
+      every to: S {
+        if @can_follow(reached.key_at(at), commands, to) { reached.has(to) }
+      }
+    }
+
     state = copy reached.key_at(done)
-    for drift in @drifts_from(state) { reached.add(drift.to) }
-    for command in commands { @add_landings(edit reached, state, command, @replies) }
+    if commands.any(command => @is_unpredictable(state, command)) {
+      prove every to: S { @can_follow(state, commands, to) == @names.states.has(to) }
+      return reached.union(@names.states)
+    }
+
+    reached.extend(@followers(state, commands))
     done += 1
   }
 
   reached
 }
 
-fn Device.add_landings(self, edit landings: Set<S>, from: S, command: C, replies: Set<R>) {
-  moves = @moves_from(from, command)
-
-  // Nothing says what this forbidden command does, so it may do anything.
-  if moves.is_empty() and not replies.is_empty() and landings.size < @states.size {
-    landings.add_all(@states)
+fn Device.followers(self, from: S, commands: [C]) -> List<S> {
+  claim if not commands.any(command => @is_unpredictable(from, command)) {
+    every to: S { result.has(to) == @can_follow(from, commands, to) }
   }
 
-  for move in moves {
-    if replies.has(move.reply) { landings.add(move.to) }
-  }
+  @drifts_from(from).map(drift => drift.to)
+    + commands.flat_map(command => @landings(from, command, @names.replies))
+}
+
+// Whether nothing says what the command does in this state, so that it may do anything. That's only
+// so where it's forbidden.
+fn Device.is_unpredictable(self, state: S, command: C) -> Bool {
+  @moves_from(state, command).is_empty()
 }
 
 pub fn Device.moves_from(self, state: S, command: C) -> [Move<S, C, R>] {
@@ -105,3 +127,56 @@ pub fn Device.moves_from(self, state: S, command: C) -> [Move<S, C, R>] {
 }
 
 pub fn Device.drifts_from(self, state: S) -> [Drift<S>] { @drifts.get(state) else [] }
+
+// The claims are written in terms of these definitions.
+
+// Whether the command can take the device from one state to another, with one of these replies.
+pub spec fn Device.can_lead(self, from: S, command: C, replies: Set<R>, to: S) -> Bool {
+  moves = @moves_from(from, command)
+  if moves.is_empty() { return @names.states.has(to) and not replies.is_empty() }
+  any move in moves { replies.has(move.reply) and move.to == to }
+}
+
+// Whether one drift, or one of these commands, can take the device from one state to another.
+pub spec fn Device.can_follow(self, from: S, commands: [C], to: S) -> Bool {
+  opaque
+
+  claim if result { @names.states.has(to) }
+
+  (any drift in @drifts_from(from) { drift.to == to })
+    or any command in commands { @can_lead(from, command, @names.replies, to) }
+}
+
+// Whether neither a drift nor one of these commands can lead out of the set.
+pub spec fn Device.is_closed(self, states: Set<S>, commands: [C]) -> Bool {
+  every from in states {
+    every to: S {
+      if @can_follow(from, commands, to) { states.has(to) }
+    }
+  }
+}
+
+// Whether every closed set that has the start has these states too, so that none is there
+// needlessly.
+spec fn Device.is_forced(self, start: Set<S>, commands: [C], states: Set<S>) -> Bool {
+  every other: Set<S> {
+    if other.has_all(start) and @is_closed(other, commands) { other.has_all(states) }
+  }
+}
+
+// Whether the index says just what the description does.
+pub spec fn Device.matches(self, description: Description<S, C, R>) -> Bool {
+  (every state: S { @names.states.has(state) == description.states.has(state) })
+    and (every command: C {
+      @names.commands.has(command) == description.commands.has(command)
+    })
+    and (every reply: R { @names.replies.has(reply) == description.replies.has(reply) })
+    and (every pair: (S, C) { @forbids(pair.0, pair.1) == description.forbidden.has(pair) })
+    and (every pair: (S, C) {
+      @moves_from(pair.0, pair.1)
+        == description.moves.filter(move => (move.from, move.command) == pair)
+    })
+    and every state: S {
+      @drifts_from(state) == description.drifts.filter(drift => drift.from == state)
+    }
+}

@@ -1,6 +1,7 @@
 // What a driver can say that it sent and saw, and how each report changes the possible states.
 import ./description { Unknown }
 import ./device { Device }
+import ./names { Names }
 
 pub type Report<S, C, R> =
   // The command arrived once, and this was its reply.
@@ -31,15 +32,15 @@ ReportError<S: Shown, C: Shown, R: Shown> is Shown {
 }
 
 pub fn first_unknown<S: Key + Copy + Owned, C: Key + Copy + Owned, R: Key + Copy + Owned>(
-  device: Device<S, C, R>,
+  names: Names<S, C, R>,
   report: Report<S, C, R>,
 ) -> Unknown<S, C, R>? {
   match report {
-    :replied(command, reply) => device.first_unknown([], [command], [reply])
-    :garbled(command, replies) => device.first_unknown([], [command], replies)
-    :delivered(command) | :timed_out(command) => device.first_unknown([], [command], [])
-    :gap(commands) => device.first_unknown([], commands, [])
-    :saw(states) => device.first_unknown(states, [], [])
+    :replied(command, reply) => names.first_unknown([], [command], [reply])
+    :garbled(command, replies) => names.first_unknown([], [command], replies)
+    :delivered(command) | :timed_out(command) => names.first_unknown([], [command], [])
+    :gap(commands) => names.first_unknown([], commands, [])
+    :saw(states) => names.first_unknown(states, [], [])
   }
 }
 
@@ -53,9 +54,9 @@ pub fn possible_after<S: Key + Copy + Owned, C: Key + Copy + Owned, R: Key + Cop
   match report {
     :replied(command, reply) => device.spread(device.after(before, command, Set.of([reply])), [])
     :garbled(command, replies) => device.spread(device.after(before, command, Set.of(replies)), [])
-    :delivered(command) => device.spread(device.after(before, command, device.replies), [])
+    :delivered(command) => device.spread(device.after(before, command, device.names.replies), [])
     :timed_out(command) =>
-      device.spread(device.after(before, command, device.replies).union(before), [])
+      device.spread(device.after(before, command, device.names.replies).union(before), [])
     :gap(commands) => device.spread(before, commands)
     :saw(states) => device.spread(before.intersection(Set.of(states)), [])
   }
