@@ -20,10 +20,17 @@ pub type Tracker<S: Key + Copy + Owned, C: Key + Copy + Owned, R: Key + Copy + O
   device: Frozen<Device<S, C, R>>,
   pub readonly possible: Set<S>,
 }
+  // Some state is always possible, and the device can't drift out of those that are.
+  claim not @possible.is_empty() and @device.is_closed(@possible, [])
 
 // Starts with every state possible.
 pub fn Tracker.new(described: Description<S, C, R>) -> Tracker<S, C, R>
     fails DescriptionError<S, C, R> {
+  claim if succeeds { result.device.matches(described) }
+  claim if succeeds {
+    every state: S { result.possible.has(state) == described.states.has(state) }
+  }
+
   device = Device.new(described)
   Tracker { possible: device.names.states, device: Frozen.of(device) }
 }
@@ -33,6 +40,21 @@ pub fn Tracker.new(described: Description<S, C, R>) -> Tracker<S, C, R>
 // If this fails, every state becomes possible. The description or some report was wrong, and the
 // device may have moved meanwhile, so the old states can't be trusted to keep a command safe.
 pub fn Tracker.report(edit self, report: Report<S, C, R>) fails ReportError<S, C, R> {
+  // No state that the device could be in is ruled out, and no other is kept.
+  claim if succeeds { reports.covers(@device, old @possible, report, @possible) }
+  claim every other: Set<S> {
+    if succeeds and reports.covers(@device, old @possible, report, other) {
+      other.has_all(@possible)
+    }
+  }
+
+  // It fails just when the report has an unknown name or fits no possible state.
+  claim succeeds
+    == (reports.first_unknown(@device.names, report) is none
+      and reports.fits(@device, old @possible, report))
+  claim if fails { @possible == @device.names.states }
+  claim identical(@device, old @device)
+
   if reports.first_unknown(@device.names, report) is some(name) {
     @forget()
     fail :unknown(name)
@@ -58,6 +80,10 @@ pub fn Tracker.state(self) -> S? {
 
 // Whether the command is one of the device's, and is allowed in every state that's possible.
 pub fn Tracker.is_safe(self, command: C) -> Bool {
+  claim result
+    == (@device.names.commands.has(command)
+      and every state in @possible { not @device.forbids(state, command) })
+
   @device.names.commands.has(command)
     and @possible.all(state => not @device.forbids(state, command))
 }

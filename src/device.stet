@@ -130,6 +130,13 @@ pub fn Device.drifts_from(self, state: S) -> [Drift<S>] { @drifts.get(state) els
 
 // The claims are written in terms of these definitions.
 
+// Whether the command can take the device from one state to another, with this reply.
+pub spec fn Device.can_move(self, from: S, command: C, reply: R, to: S) -> Bool {
+  moves = @moves_from(from, command)
+  if moves.is_empty() { return @names.states.has(to) }
+  any move in moves { move.reply == reply and move.to == to }
+}
+
 // Whether the command can take the device from one state to another, with one of these replies.
 pub spec fn Device.can_lead(self, from: S, command: C, replies: Set<R>, to: S) -> Bool {
   moves = @moves_from(from, command)

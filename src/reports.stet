@@ -51,13 +51,79 @@ pub fn possible_after<S: Key + Copy + Owned, C: Key + Copy + Owned, R: Key + Cop
   before: Set<S>,
   report: Report<S, C, R>,
 ) -> Set<S> {
-  match report {
-    :replied(command, reply) => device.spread(device.after(before, command, Set.of([reply])), [])
-    :garbled(command, replies) => device.spread(device.after(before, command, Set.of(replies)), [])
-    :delivered(command) => device.spread(device.after(before, command, device.names.replies), [])
-    :timed_out(command) =>
-      device.spread(device.after(before, command, device.names.replies).union(before), [])
-    :gap(commands) => device.spread(before, commands)
-    :saw(states) => device.spread(before.intersection(Set.of(states)), [])
+  claim covers(device, before, report, result)
+  claim every other: Set<S> {
+    if covers(device, before, report, other) { other.has_all(result) }
   }
+
+  claim result.is_empty() == not fits(device, before, report)
+
+  start = explained(device, before, report)
+  prove if start.is_empty() { covers(device, before, report, start) }
+  device.spread(start, if report is :gap(commands) { commands } else { [] })
+}
+
+// Where the reported event itself can leave the device, before it drifts or a gap's commands
+// arrive.
+fn explained<S: Key + Copy + Owned, C: Key + Copy + Owned, R: Key + Copy + Owned>(
+  device: Device<S, C, R>,
+  before: Set<S>,
+  report: Report<S, C, R>,
+) -> Set<S> {
+  claim every to: S {
+    result.has(to) == any from in before { explains(device, report, from, to) }
+  }
+
+  match report {
+    :replied(command, reply) => device.after(before, command, Set.of([reply]))
+    :garbled(command, replies) => device.after(before, command, Set.of(replies))
+    :delivered(command) => device.after(before, command, device.names.replies)
+    :timed_out(command) => device.after(before, command, device.names.replies).union(before)
+    :gap(_) => before
+    :saw(states) => before.intersection(Set.of(states))
+  }
+}
+
+// The claims are written in terms of these definitions.
+
+// Whether the report could be true of a device that went from one state to another.
+pub spec fn explains<S: Key + Copy + Owned, C: Key + Copy + Owned, R: Key + Copy + Owned>(
+  device: Device<S, C, R>,
+  report: Report<S, C, R>,
+  from: S,
+  to: S,
+) -> Bool {
+  match report {
+    :replied(command, reply) => device.can_move(from, command, reply, to)
+    :garbled(command, replies) => any reply in replies { device.can_move(from, command, reply, to) }
+    :delivered(command) => device.can_lead(from, command, device.names.replies, to)
+    :timed_out(command) => to == from or device.can_lead(from, command, device.names.replies, to)
+    :gap(_) => to == from
+    :saw(states) => to == from and states.has(to)
+  }
+}
+
+// Whether the report could be true of a device in one of these states.
+pub spec fn fits<S: Key + Copy + Owned, C: Key + Copy + Owned, R: Key + Copy + Owned>(
+  device: Device<S, C, R>,
+  before: Set<S>,
+  report: Report<S, C, R>,
+) -> Bool {
+  any to: S {
+    any from in before { explains(device, report, from, to) }
+  }
+}
+
+// Whether `after` has every state that the device could be in, at any time until the next report.
+pub spec fn covers<S: Key + Copy + Owned, C: Key + Copy + Owned, R: Key + Copy + Owned>(
+  device: Device<S, C, R>,
+  before: Set<S>,
+  report: Report<S, C, R>,
+  after: Set<S>,
+) -> Bool {
+  (every from in before {
+    every to: S {
+      if explains(device, report, from, to) { after.has(to) }
+    }
+  }) and device.is_closed(after, if report is :gap(commands) { commands } else { [] })
 }
