@@ -84,6 +84,5 @@ pub fn Tracker.is_safe(self, command: C) -> Bool {
     == (@device.names.commands.has(command)
       and every state in @possible { not @device.forbids(state, command) })
 
-  @device.names.commands.has(command)
-    and @possible.all(state => not @device.forbids(state, command))
+  @device.is_safe(@possible, command)
 }

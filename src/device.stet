@@ -44,6 +44,13 @@ pub fn Device.new(description: Description<S, C, R>) -> Device<S, C, R>
 
 pub fn Device.forbids(self, state: S, command: C) -> Bool { @forbidden.has((state, command)) }
 
+pub fn Device.is_safe(self, possible: Set<S>, command: C) -> Bool {
+  claim result
+    == (@names.commands.has(command) and every state in possible { not @forbids(state, command) })
+
+  @names.commands.has(command) and possible.all(state => not @forbids(state, command))
+}
+
 // Where the command can take the device from any of these states, if it gives one of these replies.
 pub fn Device.after(self, before: Set<S>, command: C, replies: Set<R>) -> Set<S> {
   claim every to: S {

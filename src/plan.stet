@@ -1,0 +1,152 @@
+// A plan, and the check that each one has to pass before a user gets it.
+import ./device { Device }
+
+pub type Goal<S> =
+  // End with just one state possible, whichever that is.
+  | identify
+  // End with the device sure to be in one of these states.
+  | reach(List<S>)
+
+pub data Step<S: Key + Copy + Owned, C: Key + Copy + Owned, R: Key + Copy + Owned> {
+  // The states that the device could be in at this step.
+  possible: Set<S>,
+  // The most commands that it takes to finish from here.
+  commands_left: Size,
+  action: Action<C, R>,
+}
+
+pub type Action<C, R: Key> =
+  // The goal has been reached.
+  | done
+  // Send the command. Its reply gives the position of the next step.
+  | branch(C, Map<R, Size>)
+
+// A way to a goal, which starts at its first step. Several branches may lead to the same step.
+pub type Plan<S: Key + Copy + Owned, C: Key + Copy + Owned, R: Key + Copy + Owned> {
+  pub readonly goal: Goal<S>,
+  pub readonly steps: List<Step<S, C, R>>,
+  // Whether the search showed that no plan has a shorter longest branch.
+  pub readonly is_shortest: Bool,
+} where not steps.is_empty()
+
+// The most commands that the plan can take.
+pub fn Plan.max_commands(self) -> Size { @steps[0].commands_left }
+
+Plan<S: Key + Copy + Owned + Shown, C: Key + Copy + Owned + Shown, R: Key + Copy + Owned + Shown> is Shown {
+  fn text(self) -> Text {
+    var lines = List<Text>()
+    for position, step in @steps {
+      action = match step.action {
+        :done => "done"
+        :branch(command, next) =>
+          "send {command}; {next.map((reply, to) => "{reply} -> {to}").join(", ")}"
+      }
+
+      lines.push("{position}. in {step.possible.map(state => "{state}").join(" or ")}: {action}")
+    }
+
+    lines.join("\n")
+  }
+}
+
+// Makes a plan of these steps, if they safely take the device from any state in `start` to the
+// goal.
+pub fn checked<S: Key + Copy + Owned, C: Key + Copy + Owned, R: Key + Copy + Owned>(
+  device: Device<S, C, R>,
+  start: Set<S>,
+  take goal: Goal<S>,
+  take steps: List<Step<S, C, R>>,
+  is_shortest: Bool,
+) -> Plan<S, C, R>? {
+  claim if result is some(plan) {
+    plan.goal == old goal and plan.steps[0].possible.has_all(start) and is_sound(device, plan)
+  }
+
+  if steps.is_empty() or not steps[0].possible.has_all(start) { return none }
+  if not steps.all(step => check_step(device, goal, steps, step)) { return none }
+  Plan { goal, steps, is_shortest }
+}
+
+fn check_step<S: Key + Copy + Owned, C: Key + Copy + Owned, R: Key + Copy + Owned>(
+  device: Device<S, C, R>,
+  goal: Goal<S>,
+  steps: [Step<S, C, R>],
+  step: Step<S, C, R>,
+) -> Bool {
+  claim if result { is_sound_step(device, goal, steps, step) }
+
+  if not step.possible.all(
+    state => device.drifts_from(state).all(drift => step.possible.has(drift.to))
+  ) {
+    return false
+  }
+
+  command = step.action.command() else return is_met(goal, step.possible)
+  device.is_safe(step.possible, command) and step.possible.all(state => {
+    moves = device.moves_from(state, command)
+    not moves.is_empty() and moves.all(move => leads_on(steps, step, move.reply, move.to))
+  })
+}
+
+// Whether this reply leads to a step that's nearer the end, and that allows for this state.
+fn leads_on<S: Key + Copy + Owned, C: Key + Copy + Owned, R: Key + Copy + Owned>(
+  steps: [Step<S, C, R>],
+  step: Step<S, C, R>,
+  reply: R,
+  state: S,
+) -> Bool {
+  position = step.action.next(reply) else return false
+  next = steps.get(position) else return false
+  next.commands_left < step.commands_left and next.possible.has(state)
+}
+
+// The command to send, unless the goal has been reached.
+pub fn Action.command<C: Copy, R: Key>(self) -> C? {
+  match self {
+    :done => none
+    :branch(command, _) => command
+  }
+}
+
+// The position of the step that follows this reply, if the plan allows for it.
+pub fn Action.next(self, reply: R) -> Size? {
+  match self {
+    :done => none
+    :branch(_, next) => try next.get(reply)
+  }
+}
+
+pub fn is_met<S: Key + Copy + Owned>(goal: Goal<S>, possible: Set<S>) -> Bool {
+  match goal {
+    :identify => possible.size == 1
+    :reach(targets) => possible.all(state => targets.has(state))
+  }
+}
+
+// The claims are written in terms of these definitions.
+
+pub spec fn is_sound<S: Key + Copy + Owned, C: Key + Copy + Owned, R: Key + Copy + Owned>(
+  device: Device<S, C, R>,
+  plan: Plan<S, C, R>,
+) -> Bool {
+  every step in plan.steps { is_sound_step(device, plan.goal, plan.steps, step) }
+}
+
+// The device can't drift out of the step's states. Either they meet the goal, or the step's command
+// is allowed in all of them, and whatever the device does with it leads to a step nearer the end.
+spec fn is_sound_step<S: Key + Copy + Owned, C: Key + Copy + Owned, R: Key + Copy + Owned>(
+  device: Device<S, C, R>,
+  goal: Goal<S>,
+  steps: [Step<S, C, R>],
+  step: Step<S, C, R>,
+) -> Bool {
+  if not device.is_closed(step.possible, []) { return false }
+  command = step.action.command() else return is_met(goal, step.possible)
+  device.is_safe(step.possible, command) and every from in step.possible {
+    every reply: R {
+      every to: S {
+        if device.can_move(from, command, reply, to) { leads_on(steps, step, reply, to) }
+      }
+    }
+  }
+}
