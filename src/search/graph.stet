@@ -1,0 +1,151 @@
+// The part of a search's graph that has been explored. A node is a set of possible states. It has a
+// choice for each command that's safe in all of them, and a choice has a branch for each reply.
+//
+// States, commands and replies are numbers here, so that a set is quick to build and to look up.
+
+pub data Outcome { reply: Int, to: u32 }
+
+pub data NumberedState {
+  // What each command can do. A command that's forbidden in this state has no outcomes.
+  outcomes: List<List<Outcome>>,
+  drifts: List<u32>,
+  is_target: Bool,
+}
+
+// The goal is a set with only targets in it, and with only one state if `must_identify` is true.
+pub data Problem { states: List<NumberedState>, command_count: Size, must_identify: Bool }
+
+pub data Node {
+  is_goal: Bool,
+  // This is none until the node has been expanded.
+  choices: List<Int>? = none,
+  // The choices that lead here, once for each branch that does.
+  arrivals: List<Int> = [],
+}
+
+pub data Choice { from: Int, command: Int, branches: List<Branch> }
+pub data Branch { reply: Int, node: Int }
+
+pub data OutOfBudget {}
+
+pub const root = 0
+
+pub type Graph {
+  problem: Problem,
+  // Each node is stored under its states, in order, and its position is its number.
+  pub readonly nodes: Map<List<u32>, Node> = Map(),
+  pub readonly choices: List<Choice> = [],
+  // A unit of work is trying a command in a state, or following one move or drift.
+  pub readonly work: Int = 0,
+  budget: Size,
+  // Marks the states of the set that's being built. It's all false in between.
+  is_marked: List<Bool>,
+}
+
+pub fn Graph.new(take problem: Problem, take start: List<u32>, budget: Size) -> Graph {
+  var graph = Graph { is_marked: List.filled(problem.states.size, false), problem, budget }
+  start.sort()
+  _ = graph.node_for(start)
+  graph
+}
+
+pub fn Graph.node(self, node: Int) -> read Node { @nodes.value_at(node) }
+
+pub fn Graph.states(self, node: Int) -> [u32] { @nodes.key_at(node) }
+
+// Returns a node's choices, and works them out if that's still to do. After a failure the graph
+// can still be read, and every choice that it has is complete.
+pub fn Graph.expand(edit self, node: Int) -> List<Int> fails OutOfBudget {
+  if @node(node).choices is some(known) { return known }
+  var choices = List<Int>()
+  for command in 0..@problem.command_count {
+    @spend(@states(node).size)
+    var outcomes = @outcomes(node, command) else continue
+    @spend(outcomes.size)
+    outcomes.sort_by(outcome => outcome.reply)
+    var branches = List<Branch>()
+    for alike in outcomes.chunks_by(outcome => outcome.reply) {
+      states = @with_drifts(alike)
+      branches.push(Branch { reply: alike[0].reply, node: @node_for(states) })
+    }
+
+    for branch in branches { @nodes.value_at(branch.node).arrivals.push(@choices.size) }
+    choices.push(@choices.size)
+    @choices.push(Choice { from: node, command, branches })
+  }
+
+  @nodes.value_at(node).choices = choices
+  choices
+}
+
+// All that a command can do from a node, or none if it's forbidden in one of the node's states.
+fn Graph.outcomes(self, node: Int, command: Int) -> List<Outcome>? {
+  var all = List<Outcome>()
+  for state in @states(node) {
+    outcomes = @problem.states[state].outcomes[command]
+    if outcomes.is_empty() { return none }
+    all.extend(outcomes)
+  }
+
+  all
+}
+
+// The states that these outcomes lead to, and those that they can drift to, in order.
+fn Graph.with_drifts(edit self, outcomes: [Outcome]) -> List<u32> fails OutOfBudget {
+  var states = List<u32>(), done = 0, followed = 0
+  for outcome in outcomes { add_once(edit states, edit @is_marked, outcome.to) }
+  while done < states.size {
+    drifts = @problem.states[states[done]].drifts
+    for to in drifts { add_once(edit states, edit @is_marked, to) }
+    followed += drifts.size
+    done += 1
+  }
+
+  for state in states { @is_marked[state] = false }
+  @spend(followed)
+  states.sort()
+  states
+}
+
+fn add_once(edit states: List<u32>, edit is_marked: [Bool], state: u32) {
+  if not replace(edit is_marked[state], true) { states.push(state) }
+}
+
+fn Graph.node_for(edit self, states: [u32]) -> Int {
+  is_goal = (states.size == 1 or not @problem.must_identify)
+    and states.all(state => @problem.states[state].is_target)
+  @nodes.position_or_insert(states, Node { is_goal })
+}
+
+fn Graph.spend(edit self, work: Int) fails OutOfBudget {
+  if work > @budget - @work { fail OutOfBudget {} }
+  @work += work
+}
+
+// How far a node is from the goal if every reply is the worst one, and the choice that's best then.
+// A goal has no choice.
+pub data Route { length: Size, choice: Int? }
+
+// The shortest route from each node that the explored graph has one for.
+pub fn Graph.routes(self) -> List<Route?> {
+  var routes = List<Route?>(), queue = Deque<(Int, Size)>()
+  for _, node in @nodes {
+    if node.is_goal { queue.push_back((routes.size, 0)) }
+    routes.push(if node.is_goal { Route { length: 0, choice: none } } else { none })
+  }
+
+  // Nodes leave the queue nearest first, so the branch that completes a choice is its longest.
+  var open_branches = @choices.map(choice => Int(choice.branches.size))
+  while queue.pop_front() is some((node, length)) {
+    for choice in @node(node).arrivals {
+      open_branches[choice] -= 1
+      from = @choices[choice].from
+      if open_branches[choice] == 0 and routes[from] is none {
+        routes[from] = Route { length: length + 1, choice }
+        queue.push_back((from, length + 1))
+      }
+    }
+  }
+
+  routes
+}
