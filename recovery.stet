@@ -4,6 +4,8 @@ pub module
 
 import ./src/description
 import ./src/device { Device }
+import ./src/plan as plans
+import ./src/planner
 import ./src/reports
 
 pub type Description<S, C, R> = description.Description<S, C, R>
@@ -14,6 +16,21 @@ pub type Unknown<S, C, R> = description.Unknown<S, C, R>
 
 pub type Report<S, C, R> = reports.Report<S, C, R>
 pub type ReportError<S, C, R> = reports.ReportError<S, C, R>
+
+pub type Action<C, R: Key> = plans.Action<C, R>
+pub type Goal<S> = plans.Goal<S>
+
+pub type Plan<S: Key + Copy + Owned, C: Key + Copy + Owned, R: Key + Copy + Owned> =
+  plans.Plan<S, C, R>
+
+pub type Search<T> = planner.Search<T>
+
+pub type Step<S: Key + Copy + Owned, C: Key + Copy + Owned, R: Key + Copy + Owned> =
+  plans.Step<S, C, R>
+
+// A budget counts units of work. A unit is trying a command in one state, or following one move or
+// drift, so a search's time and memory are in proportion to it.
+pub const default_budget = 1_000_000
 
 // What's known about one device. Copies of a tracker share its description, so they're cheap.
 pub type Tracker<S: Key + Copy + Owned, C: Key + Copy + Owned, R: Key + Copy + Owned> {
@@ -85,4 +102,27 @@ pub fn Tracker.is_safe(self, command: C) -> Bool {
       and every state in @possible { not @device.forbids(state, command) })
 
   @device.is_safe(@possible, command)
+}
+
+// Searches for a safe way to the goal that chooses each command by the replies so far.
+pub fn Tracker.find_plan(
+  self,
+  goal: Goal<S>,
+  budget: Size = default_budget,
+) -> Search<Plan<S, C, R>> fails Unknown<S, C, R> {
+  claim if succeeds and result is :found(plan) { @can_use(plan) and plan.goal == goal }
+
+  @check_goal(goal)
+  planner.find(@device, @possible, goal, budget)
+}
+
+fn Tracker.check_goal(self, goal: Goal<S>) fails Unknown<S, C, R> {
+  if goal is :reach(states) and @device.names.first_unknown(states, [], []) is some(name) {
+    fail name
+  }
+}
+
+// Whether the plan starts from every possible state, and safely reaches its goal on this device.
+pub spec fn Tracker.can_use(self, plan: Plan<S, C, R>) -> Bool {
+  plan.steps[0].possible.has_all(@possible) and plans.is_sound(@device, plan)
 }

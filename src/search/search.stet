@@ -1,0 +1,63 @@
+// Decides which nodes to explore, when to stop, and what the explored graph shows.
+import ./graph { Graph, OutOfBudget, Route, root }
+
+pub data Solution { routes: List<Route?>, is_shortest: Bool }
+
+pub type Verdict = found(Solution) | impossible | exhausted
+
+pub fn solve(edit graph: Graph) -> Verdict {
+  var sweep = Sweep.new()
+
+  // What was explored before the budget ran out may be enough, so it's judged like any other graph.
+  explore(edit graph, edit sweep) catch OutOfBudget {} {}
+  routes = graph.routes()
+  route = routes[root] else return if sweep.has_seen_all() { :impossible } else { :exhausted }
+  :found(Solution { is_shortest: sweep.rules_out_less_than(route.length), routes })
+}
+
+// Goes on until the graph is known to have a shortest route, or there's nothing left to explore.
+fn explore(edit graph: Graph, edit sweep: Sweep) fails OutOfBudget {
+  var best: Size? = none, next_look = 0
+  while not sweep.has_seen_all() {
+    // Looking for routes reads the whole graph, so it waits until the work has doubled.
+    if graph.work >= next_look {
+      best = graph.routes()[root]?.length
+      next_look = 2 * graph.work + 1
+    }
+
+    if best is some(length) and sweep.rules_out_less_than(length) { return }
+    sweep.step(edit graph)
+  }
+}
+
+// A breadth-first walk from the root. It keeps each node that's waiting beside its distance.
+type Sweep { waiting: Deque<(Int, Size)>, seen: Set<Int> }
+
+fn Sweep.new() -> Sweep {
+  var sweep = Sweep { waiting: Deque(), seen: Set.of([root]) }
+  sweep.waiting.push_back((root, 0))
+  sweep
+}
+
+fn Sweep.step(edit self, edit graph: Graph) fails OutOfBudget {
+  // The node stays in the queue until it's expanded, in case the budget runs out first.
+  (node, distance) = @waiting[0]
+  if not graph.node(node).is_goal {
+    for choice in graph.expand(node) {
+      for branch in graph.choices[choice].branches {
+        if @seen.add(branch.node) { @waiting.push_back((branch.node, distance + 1)) }
+      }
+    }
+  }
+
+  _ = @waiting.pop_front()
+}
+
+fn Sweep.has_seen_all(self) -> Bool { @waiting.is_empty() }
+
+// Whether the graph would have any route that's shorter than this. A route of n commands only sends
+// them from nodes that are less than n from the root.
+fn Sweep.rules_out_less_than(self, length: Size) -> Bool {
+  (_, distance) = @waiting.first() else return true
+  length - 1 <= distance
+}

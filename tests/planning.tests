@@ -1,0 +1,51 @@
+import recovery { Description, Goal, Move, Tracker }
+import ./devices { State, laser, laser_in }
+
+test "a plan identifies the state by branching on replies" {
+  :found(plan) = Tracker.new(laser()).find_plan(:identify) else panic("there's a plan")
+  expect plan.max_commands() == 2 and plan.is_shortest
+  expect "{plan}" == """
+    0. in idle or armed or running: send stop; ok -> 1, refused -> 2
+    1. in idle or armed: send stop; ok -> 2, refused -> 2
+    2. in idle: done
+    """
+}
+
+test "a goal that's already met needs no commands and no budget" {
+  goal = each<Goal<State>>(:identify, :reach([:armed, :idle]))
+  :found(plan) = laser_in([:armed]).find_plan(goal, 0) else panic("there's a plan")
+  expect plan.max_commands() == 0 and plan.is_shortest and plan.steps.size == 1
+}
+
+test "a state that the device may drift out of can't be reached for sure" {
+  expect laser_in([:armed]).find_plan(:reach([:running])) is :impossible
+  expect laser_in([:armed]).find_plan(:reach([])) is :impossible
+}
+
+test "a budget that's too small is exhausted, whether or not there's a way" {
+  tracker = Tracker.new(laser())
+  expect tracker.find_plan(:reach([each(:armed, :running)]), each(0, 5)) is :exhausted
+}
+
+// Only `probe` tells its two states apart.
+fn fuse(forbidden: List<(Text, Text)>) -> Tracker<Text, Text, Text> {
+  Tracker.new(Description {
+    states: ["live", "dead"],
+    commands: ["probe"],
+    replies: ["spark", "nothing"],
+    moves: [
+      Move { from: "live", command: "probe", reply: "spark", to: "live" },
+      Move { from: "dead", command: "probe", reply: "nothing", to: "dead" },
+    ],
+    forbidden,
+  })
+}
+
+test "a goal is impossible if the only way to it is forbidden" {
+  expect fuse([]).find_plan(:identify) is :found(_)
+  expect fuse([("live", "probe")]).find_plan(:identify) is :impossible
+}
+
+test "a goal with a misspelled state fails" {
+  expect fuse([]).find_plan(:reach(["dead", "life"])) fails :state("life")
+}
