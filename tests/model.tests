@@ -1,7 +1,7 @@
 // A slow, plain model of the package, which reads only the description's lists, and random devices
 // to compare the two on. A set of states is a sorted list here.
 import random { Rng }
-import recovery { Description, Drift, Move, Report }
+import recovery { Description, Drift, Goal, Move, Report }
 
 pub type Machine = Description<Int, Int, Int>
 
@@ -84,6 +84,40 @@ pub fn after(machine: Machine, states: [Int], report: Report<Int, Int, Int>) -> 
       reached
     }
   }
+}
+
+pub fn is_met(goal: Goal<Int>, states: [Int]) -> Bool {
+  match goal {
+    :identify => states.size == 1
+    :reach(targets) => states.all(state => targets.has(state))
+  }
+}
+
+// The fewest commands that are sure to reach the goal, or none if no number is. The driver can tell
+// two replies apart if they're in different groups. This tries every set of states, in rounds.
+pub fn fewest_commands(
+  machine: Machine,
+  start: [Int],
+  goal: Goal<Int>,
+  groups: [List<Int>],
+) -> Int? {
+  sets = numbers(1 << machine.states.size)
+    .map(bits => machine.states.filter(state => (bits >> state) % 2 == 1))
+  var solved = Set.of(sets.filter(states => states.is_empty() or is_met(goal, states))), rounds = 0
+  while not solved.has(start) {
+    newly_solved = sets.filter(states => {
+      not solved.has(states) and machine.commands.any(command => {
+        is_allowed(machine, states, command)
+          and groups.all(replies => solved.has(moved(machine, states, command, replies)))
+      })
+    })
+
+    if newly_solved.is_empty() { return none }
+    solved.extend(newly_solved)
+    rounds += 1
+  }
+
+  rounds
 }
 
 // A device that really is in one state, and makes its choices at random.
