@@ -28,6 +28,13 @@ pub type Search<T> = planner.Search<T>
 pub type Step<S: Key + Copy + Owned, C: Key + Copy + Owned, R: Key + Copy + Owned> =
   plans.Step<S, C, R>
 
+pub type Advice<C> =
+  | send(C)
+  // The plan's goal is met in every possible state.
+  | done
+  // The plan doesn't allow for all the states that are possible now, so search for another.
+  | off_plan
+
 // A budget counts units of work. A unit is trying a command in one state, or following one move or
 // drift, so a search's time and memory are in proportion to it.
 pub const default_budget = 1_000_000
@@ -114,6 +121,25 @@ pub fn Tracker.find_plan(
 
   @check_goal(goal)
   planner.find(@device, @possible, goal, budget)
+}
+
+// What to do now to follow a plan. Send the command, report what came of it, and ask again.
+//
+// This goes by the states that are possible now, and not by what was sent before, so it stays safe
+// after a timeout, a gap or a failed report.
+pub fn Tracker.advise(self, plan: Plan<S, C, R>) -> Advice<C> {
+  claim if result is :send(command) {
+    every state in @possible { not @device.forbids(state, command) }
+  }
+
+  claim (result is :done) == plans.is_met(plan.goal, @possible)
+
+  if plans.is_met(plan.goal, @possible) { return :done }
+  position = plans.position_for(plan, @possible) else return :off_plan
+  command = plan.steps[position].action.command() else return :off_plan
+
+  // The plan may have been made for another device.
+  if @is_safe(command) { :send(command) } else { :off_plan }
 }
 
 fn Tracker.check_goal(self, goal: Goal<S>) fails Unknown<S, C, R> {

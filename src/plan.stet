@@ -49,6 +49,31 @@ Plan<S: Key + Copy + Owned + Shown, C: Key + Copy + Owned + Shown, R: Key + Copy
   }
 }
 
+// Of the steps that allow for all these states, the one that's nearest the end.
+pub fn position_for<S: Key + Copy + Owned, C: Key + Copy + Owned, R: Key + Copy + Owned>(
+  plan: Plan<S, C, R>,
+  possible: Set<S>,
+) -> Size? {
+  claim if result is some(position) {
+    position < plan.steps.size and plan.steps[position].possible.has_all(possible)
+  }
+
+  claim every step in plan.steps {
+    if step.possible.has_all(possible) {
+      result is some(position) and plan.steps[position].commands_left <= step.commands_left
+    }
+  }
+
+  var nearest: Size? = none
+  for position, step in plan.steps {
+    is_nearer = nearest is none
+      or (nearest is some(other) and step.commands_left < plan.steps[other].commands_left)
+    if is_nearer and step.possible.has_all(possible) { nearest = position }
+  }
+
+  nearest
+}
+
 // Makes a plan of these steps, if they safely take the device from any state in `start` to the
 // goal.
 pub fn checked<S: Key + Copy + Owned, C: Key + Copy + Owned, R: Key + Copy + Owned>(

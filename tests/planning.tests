@@ -49,3 +49,26 @@ test "a goal is impossible if the only way to it is forbidden" {
 test "a goal with a misspelled state fails" {
   expect fuse([]).find_plan(:reach(["dead", "life"])) fails :state("life")
 }
+
+test "advice follows the replies, and repeats a command whose timeout changed nothing" {
+  var tracker = Tracker.new(laser())
+  :found(plan) = tracker.find_plan(:reach([:idle])) else panic("there's a plan")
+  expect tracker.advise(plan) == :send(:stop)
+  tracker.report(:timed_out(:stop))
+  expect tracker.advise(plan) == :send(:stop)
+  tracker.report(:replied(:stop, :refused))
+  expect tracker.advise(plan) == :done
+}
+
+test "a plan is dropped once a state is possible that it doesn't allow for" {
+  var tracker = laser_in([:idle])
+  :found(plan) = tracker.find_plan(:reach([:armed])) else panic("there's a plan")
+  expect tracker.advise(plan) == :send(:arm)
+  tracker.report(:gap([:arm, :start]))
+  expect tracker.advise(plan) == :off_plan
+}
+
+test "another device's plan never leads to a command that this one forbids" {
+  :found(plan) = fuse([]).find_plan(:identify) else panic("there's a plan")
+  expect fuse([("live", "probe")]).advise(plan) == :off_plan
+}

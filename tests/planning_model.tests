@@ -1,6 +1,6 @@
 import random { Rng }
 import recovery { Goal, Plan, Tracker }
-import ./model { Machine, one_of, some_of }
+import ./model { Machine, Simulated, one_of, some_of }
 
 data Case { machine: Machine, start: List<Int>, goal: Goal<Int> }
 
@@ -82,5 +82,40 @@ test "whatever the budget, a plan's answer is true, and more never makes it wors
         best = length
       }
     }
+  }
+}
+
+test "a driver that takes advice over a lossy link is safe, and ends at its goal" (seed: u32) {
+  var rng = random.new(seed)
+  case = random_case(edit rng)
+  var tracker = case.tracker()
+  var device = Simulated { machine: case.machine, state: one_of(edit rng, case.start) }
+  for _ in 0..5 {
+    :found(plan) = tracker.find_plan(case.goal) else return
+    var commands_left = Int(plan.max_commands()), was_lossy = false
+    while tracker.advise(plan) is :send(command) {
+      expect not case.machine.forbidden.has((device.state, command))
+      if rng.below(4) == 0 {
+        if rng.below(2) == 0 { _ = device.receive(edit rng, command) }
+        tracker.report(:timed_out(command))
+        (commands_left, was_lossy) = (plan.max_commands(), true)
+      } else {
+        expect commands_left > 0
+        commands_left -= 1
+        tracker.report(:replied(command, device.receive(edit rng, command)))
+      }
+    }
+
+    if tracker.advise(plan) is :done {
+      expect if case.goal is :reach(targets) {
+        targets.has(device.state)
+      } else {
+        tracker.state() == device.state
+      }
+
+      return
+    }
+
+    expect was_lossy
   }
 }
