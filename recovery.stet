@@ -7,6 +7,7 @@ import ./src/device { Device }
 import ./src/plan as plans
 import ./src/planner
 import ./src/reports
+import ./src/sequence as sequences
 
 pub type Description<S, C, R> = description.Description<S, C, R>
 pub type DescriptionError<S, C, R> = description.DescriptionError<S, C, R>
@@ -24,6 +25,9 @@ pub type Plan<S: Key + Copy + Owned, C: Key + Copy + Owned, R: Key + Copy + Owne
   plans.Plan<S, C, R>
 
 pub type Search<T> = planner.Search<T>
+
+pub type Sequence<S: Key + Copy + Owned, C: Key + Copy + Owned, R: Key + Copy + Owned> =
+  sequences.Sequence<S, C, R>
 
 pub type Step<S: Key + Copy + Owned, C: Key + Copy + Owned, R: Key + Copy + Owned> =
   plans.Step<S, C, R>
@@ -120,7 +124,27 @@ pub fn Tracker.find_plan(
   claim if succeeds and result is :found(plan) { @can_use(plan) and plan.goal == goal }
 
   @check_goal(goal)
-  planner.find(@device, @possible, goal, budget)
+  planner.find(@device, @possible, goal, :used, budget)
+}
+
+// Searches for a fixed list of commands that safely reaches the goal, whatever the replies are.
+// There may be a plan even if this is impossible.
+pub fn Tracker.find_sequence(
+  self,
+  goal: Goal<S>,
+  budget: Size = default_budget,
+) -> Search<Sequence<S, C, R>> fails Unknown<S, C, R> {
+  claim if succeeds and result is :found(sequence) {
+    @can_use(sequence.plan) and sequence.plan.goal == goal
+  }
+
+  @check_goal(goal)
+  match planner.find(@device, @possible, goal, :ignored, budget) {
+    :found(plan) =>
+      :found(sequences.of(plan) else panic("a plan that ignores replies has no branches"))
+    :impossible => :impossible
+    :exhausted => :exhausted
+  }
 }
 
 // What to do now to follow a plan. Send the command, report what came of it, and ask again.

@@ -18,6 +18,8 @@ pub data Step<S: Key + Copy + Owned, C: Key + Copy + Owned, R: Key + Copy + Owne
 pub type Action<C, R: Key> =
   // The goal has been reached.
   | done
+  // Send the command, and go to the step at this position whatever its reply is.
+  | send(C, Size)
   // Send the command. Its reply gives the position of the next step.
   | branch(C, Map<R, Size>)
 
@@ -38,6 +40,7 @@ Plan<S: Key + Copy + Owned + Shown, C: Key + Copy + Owned + Shown, R: Key + Copy
     for position, step in @steps {
       action = match step.action {
         :done => "done"
+        :send(command, next) => "send {command}; any reply -> {next}"
         :branch(command, next) =>
           "send {command}; {next.map((reply, to) => "{reply} -> {to}").join(", ")}"
       }
@@ -129,7 +132,7 @@ fn leads_on<S: Key + Copy + Owned, C: Key + Copy + Owned, R: Key + Copy + Owned>
 pub fn Action.command<C: Copy, R: Key>(self) -> C? {
   match self {
     :done => none
-    :branch(command, _) => command
+    :send(command, _) | :branch(command, _) => command
   }
 }
 
@@ -137,6 +140,7 @@ pub fn Action.command<C: Copy, R: Key>(self) -> C? {
 pub fn Action.next(self, reply: R) -> Size? {
   match self {
     :done => none
+    :send(_, next) => next
     :branch(_, next) => try next.get(reply)
   }
 }

@@ -1,6 +1,6 @@
 // Numbers a device for the search, and turns what that finds into a checked plan.
 import ./device { Device }
-import ./plan { Goal, Plan, Step }
+import ./plan { Action, Goal, Plan, Step }
 import ./search/graph { Graph, NumberedState, Outcome, Problem, Route, root }
 import ./search/search
 
@@ -11,10 +11,14 @@ pub type Search<T> =
   // The budget ran out first, so there may or may not be a way.
   | exhausted
 
+// Whether a plan may branch on replies.
+pub type Replies = used | ignored
+
 pub fn find<S: Key + Copy + Owned, C: Key + Copy + Owned, R: Key + Copy + Owned>(
   device: Device<S, C, R>,
   start: Set<S>,
   goal: Goal<S>,
+  replies: Replies,
   budget: Size,
 ) -> Search<Plan<S, C, R>> {
   claim if result is :found(found) {
@@ -22,12 +26,12 @@ pub fn find<S: Key + Copy + Owned, C: Key + Copy + Owned, R: Key + Copy + Owned>
   }
 
   numbered_start = start.map(state => u32(number_of(device.names.states, state)))
-  var graph = Graph.new(problem(device, goal), numbered_start, budget)
+  var graph = Graph.new(problem(device, goal, replies), numbered_start, budget)
   match search.solve(edit graph) {
     :impossible => :impossible
     :exhausted => :exhausted
     :found(solution) => {
-      steps = steps_of(device, graph, solution.routes)
+      steps = steps_of(device, graph, solution.routes, replies)
       :found(
         plan.checked(device, start, goal, steps, solution.is_shortest)
           else panic("the search found a plan that fails its check")
@@ -39,6 +43,7 @@ pub fn find<S: Key + Copy + Owned, C: Key + Copy + Owned, R: Key + Copy + Owned>
 fn problem<S: Key + Copy + Owned, C: Key + Copy + Owned, R: Key + Copy + Owned>(
   device: Device<S, C, R>,
   goal: Goal<S>,
+  replies: Replies,
 ) -> Problem {
   names = device.names
   targets = if goal is :reach(states) { Set.of(states) } else { names.states }
@@ -46,7 +51,8 @@ fn problem<S: Key + Copy + Owned, C: Key + Copy + Owned, R: Key + Copy + Owned>(
     outcomes: names.commands.map(command => {
       if device.forbids(state, command) { return List<Outcome>() }
       device.moves_from(state, command).map(move => Outcome {
-        reply: number_of(names.replies, move.reply),
+        // To ignore the replies is to hear them all as one.
+        reply: if replies is :used { number_of(names.replies, move.reply) } else { 0 },
         to: u32(number_of(names.states, move.to)),
       })
     }),
@@ -65,6 +71,7 @@ fn steps_of<S: Key + Copy + Owned, C: Key + Copy + Owned, R: Key + Copy + Owned>
   device: Device<S, C, R>,
   graph: Graph,
   routes: [Route?],
+  replies: Replies,
 ) -> List<Step<S, C, R>> {
   names = device.names
   nodes = nodes_on_route(graph, routes)
@@ -73,15 +80,16 @@ fn steps_of<S: Key + Copy + Owned, C: Key + Copy + Owned, R: Key + Copy + Owned>
     possible = Set.of(graph.states(node).map(state => copy names.states.key_at(state)))
     chosen = route.choice else return Step { possible, commands_left: 0, action: :done }
     choice = graph.choices[chosen]
-    next = Map.of(
-      choice.branches,
-      branch => (copy names.replies.key_at(branch.reply), Size(number_of(nodes, branch.node))),
+    command = copy names.commands.key_at(choice.command)
+    next = choice.branches.map(
+      branch => (copy names.replies.key_at(branch.reply), Size(number_of(nodes, branch.node)))
     )
-    Step {
-      possible,
-      commands_left: route.length,
-      action: :branch(names.commands.key_at(choice.command), next),
+    action: Action<C, R> = match replies {
+      :used => :branch(command, Map.of_pairs(next))
+      :ignored => :send(command, next[0].1)
     }
+
+    Step { possible, commands_left: route.length, action }
   })
 }
 

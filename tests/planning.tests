@@ -1,5 +1,5 @@
-import recovery { Description, Goal, Move, Tracker }
-import ./devices { State, laser, laser_in }
+import recovery { Goal, Tracker }
+import ./devices { State, fuse, laser, laser_in }
 
 test "a plan identifies the state by branching on replies" {
   :found(plan) = Tracker.new(laser()).find_plan(:identify) else panic("there's a plan")
@@ -25,20 +25,6 @@ test "a state that the device may drift out of can't be reached for sure" {
 test "a budget that's too small is exhausted, whether or not there's a way" {
   tracker = Tracker.new(laser())
   expect tracker.find_plan(:reach([each(:armed, :running)]), each(0, 5)) is :exhausted
-}
-
-// Only `probe` tells its two states apart.
-fn fuse(forbidden: List<(Text, Text)>) -> Tracker<Text, Text, Text> {
-  Tracker.new(Description {
-    states: ["live", "dead"],
-    commands: ["probe"],
-    replies: ["spark", "nothing"],
-    moves: [
-      Move { from: "live", command: "probe", reply: "spark", to: "live" },
-      Move { from: "dead", command: "probe", reply: "nothing", to: "dead" },
-    ],
-    forbidden,
-  })
 }
 
 test "a goal is impossible if the only way to it is forbidden" {

@@ -63,6 +63,25 @@ test "with enough budget, the shortest plan is found just when the model has one
   }
 }
 
+test "a sequence is found just when the model has one, and works with no replies" (seed: u32) {
+  var rng = random.new(seed)
+  case = random_case(edit rng)
+  fewest = model.fewest_commands(case.machine, case.start, case.goal, [case.machine.replies])
+  match case.tracker().find_sequence(case.goal) {
+    :found(sequence) => {
+      expect sequence.plan.is_shortest and sequence.commands.size == fewest
+      var states = copy case.start
+      for command in sequence.commands {
+        expect model.is_allowed(case.machine, states, command)
+        states = model.after(case.machine, states, :delivered(command))
+      }
+
+      expect model.is_met(case.goal, states) and sequence.final_states() == Set.of(states)
+    }
+    search => expect search is :impossible and fewest is none
+  }
+}
+
 test "whatever the budget, a plan's answer is true, and more never makes it worse" (seed: u32) {
   var rng = random.new(seed)
   case = random_case(edit rng)
