@@ -1,4 +1,5 @@
 // Decides which nodes to explore, when to stop, and what the explored graph shows.
+import ./dive { Dive }
 import ./graph { Graph, OutOfBudget, Route, root }
 
 pub data Solution { routes: List<Route?>, is_shortest: Bool }
@@ -16,17 +17,26 @@ pub fn solve(edit graph: Graph) -> Verdict {
 }
 
 // Goes on until the graph is known to have a shortest route, or there's nothing left to explore.
+//
+// The sweep and the dive share the work evenly until there's a route, so that neither can starve
+// the other. Their turns don't depend on the budget, so a larger one never gives a worse answer.
 fn explore(edit graph: Graph, edit sweep: Sweep) fails OutOfBudget {
-  var best: Size? = none, next_look = 0
+  var dive = Dive.new(), dive_work = 0, best: Size? = none, next_look = 0
   while not sweep.has_seen_all() {
     // Looking for routes reads the whole graph, so it waits until the work has doubled.
-    if graph.work >= next_look {
+    if graph.work >= next_look or (best is none and dive.has_found_route()) {
       best = graph.routes()[root]?.length
       next_look = 2 * graph.work + 1
     }
 
     if best is some(length) and sweep.rules_out_less_than(length) { return }
-    sweep.step(edit graph)
+    if best is none and not dive.is_over() and 2 * dive_work <= graph.work {
+      before = graph.work
+      dive.step(edit graph)
+      dive_work += graph.work - before
+    } else {
+      sweep.step(edit graph)
+    }
   }
 }
 

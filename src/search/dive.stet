@@ -1,0 +1,70 @@
+// A greedy walk that heads for the smallest sets first. It finds a route where there are far too
+// many sets to walk breadth first, though often not the shortest. It only picks nodes to expand, so
+// no verdict rests on it.
+import ./graph { Graph, OutOfBudget, root }
+
+// A choice that's being tried. Its branches are solved one at a time, so that no work goes into the
+// later ones if an early one is a dead end.
+data Attempt { choice: Int, solved_branches: Size }
+
+// The lowest priority is tried first.
+data Entry { priority: (Int, Int, Int), attempt: Attempt }
+
+pub type Dive {
+  queue: Heap<Entry> = Heap(),
+  opened: Set<Int> = Set(),
+  solved: Set<Int> = Set(),
+  // The attempts that wait for each node to be solved.
+  blocked: Map<Int, List<Attempt>> = Map(),
+}
+
+pub fn Dive.new() -> Dive { Dive {} }
+
+pub fn Dive.has_found_route(self) -> Bool { @solved.has(root) }
+
+pub fn Dive.is_over(self) -> Bool {
+  @has_found_route() or (@opened.has(root) and @queue.is_empty())
+}
+
+pub fn Dive.step(edit self, edit graph: Graph) fails OutOfBudget {
+  Entry { attempt, .. } = @queue.pop(is_sooner) else return @open(edit graph, root)
+  choice = graph.choices[attempt.choice]
+  if @solved.has(choice.from) { return }
+  for at in attempt.solved_branches..choice.branches.size {
+    node = choice.branches[at].node
+    if not graph.node(node).is_goal and not @solved.has(node) {
+      @blocked.get_or_insert(node, []).push(Attempt { ..attempt, solved_branches: at })
+      return @open(edit graph, node)
+    }
+  }
+
+  @solved.add(choice.from)
+  for resumed in @blocked.swap_remove(choice.from) else [] { @schedule(resumed, 0) }
+}
+
+fn Dive.open(edit self, edit graph: Graph, node: Int) fails OutOfBudget {
+  if not @opened.add(node) { return }
+  for choice in graph.expand(node) {
+    @schedule(Attempt { choice, solved_branches: 0 }, hardest_branch(graph, choice))
+  }
+}
+
+// Attempts from before the latest node was solved come last, since most were other ways to solve
+// it. Equally hard ones go in the order they were found, which crosses a plateau breadth first.
+fn Dive.schedule(edit self, attempt: Attempt, hardness: Int) {
+  @queue.push(Entry { priority: (-@solved.size, hardness, attempt.choice), attempt }, is_sooner)
+}
+
+fn is_sooner(a: Entry, b: Entry) -> Bool { a.priority < b.priority }
+
+// The size of the largest set that a choice can lead to, apart from goals.
+fn hardest_branch(graph: Graph, choice: Int) -> Int {
+  var hardest = 0
+  for branch in graph.choices[choice].branches {
+    if not graph.node(branch.node).is_goal {
+      hardest = max(hardest, graph.states(branch.node).size)
+    }
+  }
+
+  hardest
+}
