@@ -2,6 +2,8 @@
 
 pub module
 
+part proofs/laws
+
 import ./src/description
 import ./src/device { Device }
 import ./src/plan as plans
@@ -50,6 +52,7 @@ pub type Tracker<S: Key + Copy + Owned, C: Key + Copy + Owned, R: Key + Copy + O
 }
   // Some state is always possible, and the device can't drift out of those that are.
   claim not @possible.is_empty() and @device.is_closed(@possible, [])
+  claim @device.names.states.has_all(@possible)
 
 // Starts with every state possible.
 pub fn Tracker.new(described: Description<S, C, R>) -> Tracker<S, C, R>
@@ -80,7 +83,7 @@ pub fn Tracker.report(edit self, report: Report<S, C, R>) fails ReportError<S, C
   claim succeeds
     == (reports.first_unknown(@device.names, report) is none
       and reports.fits(@device, old @possible, report))
-  claim if fails { @possible == @device.names.states }
+  claim if fails { identical(@possible, @device.names.states) }
   claim identical(@device, old @device)
 
   if reports.first_unknown(@device.names, report) is some(name) {

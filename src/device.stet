@@ -11,7 +11,9 @@ pub type Device<S: Key + Copy + Owned, C: Key + Copy + Owned, R: Key + Copy + Ow
   claim not @names.states.is_empty() and not @names.replies.is_empty()
   claim every _, moves in @moves {
     every move in moves {
-      @names.states.has(move.to) and @names.replies.has(move.reply)
+      @names.states.has(move.to)
+        and @names.commands.has(move.command)
+        and @names.replies.has(move.reply)
     }
   }
   claim every _, drifts in @drifts {

@@ -12,7 +12,9 @@ pub fn Names.of(description: Description<S, C, R>) -> Names<S, C, R>
     fails DescriptionError<S, C, R> {
   claim if succeeds {
     (every move in description.moves {
-      result.states.has(move.to) and result.replies.has(move.reply)
+      result.states.has(move.to)
+        and result.commands.has(move.command)
+        and result.replies.has(move.reply)
     }) and every drift in description.drifts { result.states.has(drift.to) }
   }
 

@@ -110,14 +110,14 @@ fn check_step<S: Key + Copy + Owned, C: Key + Copy + Owned, R: Key + Copy + Owne
   }
 
   command = step.action.command() else return is_met(goal, step.possible)
-  device.is_safe(step.possible, command) and step.possible.all(state => {
+  step.commands_left > 0 and device.is_safe(step.possible, command) and step.possible.all(state => {
     moves = device.moves_from(state, command)
     not moves.is_empty() and moves.all(move => leads_on(steps, step, move.reply, move.to))
   })
 }
 
 // Whether this reply leads to a step that's nearer the end, and that allows for this state.
-fn leads_on<S: Key + Copy + Owned, C: Key + Copy + Owned, R: Key + Copy + Owned>(
+pub fn leads_on<S: Key + Copy + Owned, C: Key + Copy + Owned, R: Key + Copy + Owned>(
   steps: [Step<S, C, R>],
   step: Step<S, C, R>,
   reply: R,
@@ -163,7 +163,7 @@ pub spec fn is_sound<S: Key + Copy + Owned, C: Key + Copy + Owned, R: Key + Copy
 
 // The device can't drift out of the step's states. Either they meet the goal, or the step's command
 // is allowed in all of them, and whatever the device does with it leads to a step nearer the end.
-spec fn is_sound_step<S: Key + Copy + Owned, C: Key + Copy + Owned, R: Key + Copy + Owned>(
+pub spec fn is_sound_step<S: Key + Copy + Owned, C: Key + Copy + Owned, R: Key + Copy + Owned>(
   device: Device<S, C, R>,
   goal: Goal<S>,
   steps: [Step<S, C, R>],
@@ -171,11 +171,13 @@ spec fn is_sound_step<S: Key + Copy + Owned, C: Key + Copy + Owned, R: Key + Cop
 ) -> Bool {
   if not device.is_closed(step.possible, []) { return false }
   command = step.action.command() else return is_met(goal, step.possible)
-  device.is_safe(step.possible, command) and every from in step.possible {
-    every reply: R {
-      every to: S {
-        if device.can_move(from, command, reply, to) { leads_on(steps, step, reply, to) }
+  step.commands_left > 0
+    and device.is_safe(step.possible, command)
+    and every from in step.possible {
+      every reply: R {
+        every to: S {
+          if device.can_move(from, command, reply, to) { leads_on(steps, step, reply, to) }
+        }
       }
     }
-  }
 }
