@@ -21,7 +21,7 @@ pub fn find<S: Key + Copy + Owned, C: Key + Copy + Owned, R: Key + Copy + Owned>
   replies: Replies,
   budget: Size,
 ) -> Search<Plan<S, C, R>> {
-  proved require device.names.states.has_all(start)
+  require device.names.states.has_all(start)
   claim if result is :found(found) {
     found.goal == goal and found.steps[0].possible.has_all(start) and plan.is_sound(device, found)
   }
