@@ -146,6 +146,17 @@ pub fn Action.next(self, reply: R) -> Size? {
 }
 
 pub fn is_met<S: Key + Copy + Owned>(goal: Goal<S>, possible: Set<S>) -> Bool {
+  claim if goal is :identify {
+    result == any state in possible {
+      every other in possible { other == state }
+    }
+  }
+
+  claim if goal is :reach(targets) {
+    result == not any state in possible { not targets.has(state) }
+  }
+
+  prove if possible.size > 1 { possible.key_at(0) != possible.key_at(1) }
   match goal {
     :identify => possible.size == 1
     :reach(targets) => possible.all(state => targets.has(state))

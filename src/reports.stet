@@ -35,6 +35,15 @@ pub fn first_unknown<S: Key + Copy + Owned, C: Key + Copy + Owned, R: Key + Copy
   names: Names<S, C, R>,
   report: Report<S, C, R>,
 ) -> Unknown<S, C, R>? {
+  claim (result is none) == match report {
+    :replied(command, reply) => names.commands.has(command) and names.replies.has(reply)
+    :garbled(command, replies) => names.commands.has(command)
+      and every reply in replies { names.replies.has(reply) }
+    :delivered(command) | :timed_out(command) => names.commands.has(command)
+    :gap(commands) => every command in commands { names.commands.has(command) }
+    :saw(states) => every state in states { names.states.has(state) }
+  }
+
   match report {
     :replied(command, reply) => names.first_unknown([], [command], [reply])
     :garbled(command, replies) => names.first_unknown([], [command], replies)
