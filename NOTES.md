@@ -19,3 +19,13 @@ SPEC.md is silent on these, so each has the answer that seemed safest.
 3. If what I saw fits no possible state, I'm told so, and only then.
 4. A plan or a sequence that I'm given reaches its goal, whichever possible state the device is in.
 5. I'm only told "impossible" if no budget would find a way. Running out of budget is another answer.
+
+## Other rules
+- A description needs at least one state and one reply. Listing anything twice is harmless.
+- A drift is silent. If a device announces a change by itself, the driver reports that with `:saw`.
+- A goal that names a state that isn't described fails, and an empty `:reach` is never met.
+- A goal that's already met is found with no commands, even on a budget of 0.
+- A search depends only on the description, the possible states, the goal and the budget, so it
+  always gives the same answer. Which of several equally short ways it picks isn't promised.
+- A plan is as long as its longest branch, and every command costs the same.
+- `advise` may skip steps of a plan or a sequence once the reports have made them needless.
