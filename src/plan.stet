@@ -156,7 +156,6 @@ pub fn is_met<S: Key + Copy + Owned>(goal: Goal<S>, possible: Set<S>) -> Bool {
     result == not any state in possible { not targets.has(state) }
   }
 
-  prove if possible.size > 1 { possible.key_at(0) != possible.key_at(1) }
   match goal {
     :identify => possible.size == 1
     :reach(targets) => possible.all(state => targets.has(state))

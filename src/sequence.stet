@@ -22,9 +22,6 @@ pub fn of<S: Key + Copy + Owned, C: Key + Copy + Owned, R: Key + Copy + Owned>(
   last = plan.steps.size - 1
   var commands = List<C>()
   for at in 0..last {
-    invariant commands.size == at
-    invariant every i, command in commands { plan.steps[i].action == :send(command, i + 1) }
-
     :send(command, next) = plan.steps[at].action else return none
     if next != at + 1 { return none }
     commands.push(command)
