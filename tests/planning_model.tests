@@ -1,8 +1,12 @@
 import random { Rng }
-import recovery { Goal, Plan, Tracker }
+import recovery { Goal, Plan, Search, Sequence, Tracker }
 import ./model { Machine, Simulated, one_of, some_of }
 
 data Case { machine: Machine, start: List<Int>, goal: Goal<Int> }
+
+// What's searched for, and what the tests compare of one that's found.
+type Way = plan | sequence
+data Found { length: Int, is_shortest: Bool }
 
 fn random_case(edit rng: Rng) -> Case {
   machine = model.random_machine(edit rng)
@@ -26,8 +30,16 @@ fn Case.tracker(self) -> Tracker<Int, Int, Int> {
   tracker
 }
 
-fn Case.fewest_with_replies(self) -> Int? {
-  model.fewest_commands(@machine, @start, @goal, @machine.replies.map(reply => [reply]))
+// The groups of replies that a driver can tell apart.
+fn Case.groups(self, way: Way) -> List<List<Int>> {
+  match way {
+    :plan => @machine.replies.map(reply => [reply])
+    :sequence => [@machine.replies]
+  }
+}
+
+fn Case.fewest_commands(self, way: Way) -> Int? {
+  model.fewest_commands(@machine, @start, @goal, @groups(way))
 }
 
 // Plays out every branch from a step on the model, and returns how long the longest is.
@@ -53,52 +65,64 @@ fn Case.longest_branch(self, plan: Plan<Int, Int, Int>, position: Int, states: [
   longest
 }
 
-test "with enough budget, the shortest plan is found just when the model has one" (seed: u32) {
-  var rng = random.new(seed)
-  case = random_case(edit rng)
-  fewest = case.fewest_with_replies()
-  match case.tracker().find_plan(case.goal) {
-    :found(plan) => expect plan.is_shortest and case.longest_branch(plan, 0, case.start) == fewest
-    search => expect search is :impossible and fewest is none
+// Plays out a sequence on the model, and returns how long it is.
+fn Case.length_of(self, sequence: Sequence<Int, Int, Int>) -> Int {
+  var states = copy @start
+  for command in sequence.commands {
+    expect model.is_allowed(@machine, states, command)
+    states = model.after(@machine, states, :delivered(command))
   }
+
+  expect model.is_met(@goal, states) and sequence.final_states() == Set.of(states)
+  sequence.commands.size
 }
 
-test "a sequence is found just when the model has one, and works with no replies" (seed: u32) {
-  var rng = random.new(seed)
-  case = random_case(edit rng)
-  fewest = model.fewest_commands(case.machine, case.start, case.goal, [case.machine.replies])
-  match case.tracker().find_sequence(case.goal) {
-    :found(sequence) => {
-      expect sequence.plan.is_shortest and sequence.commands.size == fewest
-      var states = copy case.start
-      for command in sequence.commands {
-        expect model.is_allowed(case.machine, states, command)
-        states = model.after(case.machine, states, :delivered(command))
-      }
-
-      expect model.is_met(case.goal, states) and sequence.final_states() == Set.of(states)
+// Searches, and plays out whatever is found.
+fn Case.search(self, way: Way, budget: Size) -> Search<Found> {
+  match way {
+    :plan => match @tracker().find_plan(@goal, budget) {
+      :found(plan) =>
+        :found(Found { length: @longest_branch(plan, 0, @start), is_shortest: plan.is_shortest })
+      :impossible => :impossible
+      :exhausted => :exhausted
     }
-    search => expect search is :impossible and fewest is none
+    :sequence => match @tracker().find_sequence(@goal, budget) {
+      :found(sequence) =>
+        :found(Found { length: @length_of(sequence), is_shortest: sequence.plan.is_shortest })
+      :impossible => :impossible
+      :exhausted => :exhausted
+    }
   }
 }
 
-test "whatever the budget, a plan's answer is true, and more never makes it worse" (seed: u32) {
+test "with enough budget, the shortest way is found just when the model has one" (seed: u32) {
   var rng = random.new(seed)
   case = random_case(edit rng)
-  fewest = case.fewest_with_replies()
-  tracker = case.tracker()
-  var best: Int? = none, was_impossible = false
-  for budget in 0..300 by 3 {
-    match tracker.find_plan(case.goal, budget) {
-      :exhausted => expect best is none and not was_impossible
-      :impossible => {
-        expect fewest is none
-        was_impossible = true
-      }
-      :found(plan) => {
-        length = case.longest_branch(plan, 0, case.start)
-        expect length <= (best else length) and (length == fewest or not plan.is_shortest)
-        best = length
+  for way in Way.all {
+    expect case.search(way, recovery.default_budget) == match case.fewest_commands(way) {
+      some(length) => :found(Found { length, is_shortest: true })
+      none => :impossible
+    }
+  }
+}
+
+test "whatever the budget, a search's answer is true, and more never makes it worse" (seed: u32) {
+  var rng = random.new(seed)
+  case = random_case(edit rng)
+  for way in Way.all {
+    fewest = case.fewest_commands(way)
+    var best: Int? = none, was_impossible = false
+    for budget in 0..300 {
+      match case.search(way, budget) {
+        :exhausted => expect best is none and not was_impossible
+        :impossible => {
+          expect fewest is none
+          was_impossible = true
+        }
+        :found(Found { length, is_shortest }) => {
+          expect length <= (best else length) and (length == fewest or not is_shortest)
+          best = length
+        }
       }
     }
   }
