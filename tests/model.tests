@@ -11,10 +11,16 @@ pub fn some_of(edit rng: Rng, items: [Int]) -> List<Int> { items.filter(_ => rng
 
 pub fn one_of<T: Copy>(edit rng: Rng, items: [T]) -> T { items[rng.below(items.size)] }
 
-// Some of its commands have two outcomes, and some are forbidden, with or without a move.
+// It's small enough for `fewest_commands` to try every set of its states.
 pub fn random_machine(edit rng: Rng) -> Machine {
+  size = 1 + rng.below(6)
+  random_machine_of_size(edit rng, size)
+}
+
+// Some of its commands have two outcomes, and some are forbidden, with or without a move.
+pub fn random_machine_of_size(edit rng: Rng, size: Int) -> Machine {
   var machine = Machine {
-    states: numbers(1 + rng.below(6)),
+    states: numbers(size),
     commands: numbers(1 + rng.below(3)),
     replies: numbers(1 + rng.below(3)),
     moves: [],

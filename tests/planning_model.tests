@@ -1,6 +1,7 @@
 import random { Rng }
 import recovery { Goal, Plan, Search, Sequence, Tracker }
 import ./model { Machine, Simulated, one_of, some_of }
+import ./survey { Survey }
 
 data Case { machine: Machine, start: List<Int>, goal: Goal<Int> }
 
@@ -10,6 +11,10 @@ data Found { length: Int, is_shortest: Bool }
 
 fn random_case(edit rng: Rng) -> Case {
   machine = model.random_machine(edit rng)
+  random_case_on(edit rng, machine)
+}
+
+fn random_case_on(edit rng: Rng, machine: Machine) -> Case {
   start = if rng.below(2) == 0 { machine.states } else { some_states(edit rng, machine) }
   goal: Goal<Int> = if rng.below(2) == 0 {
     :identify
@@ -41,6 +46,8 @@ fn Case.groups(self, way: Way) -> List<List<Int>> {
 fn Case.fewest_commands(self, way: Way) -> Int? {
   model.fewest_commands(@machine, @start, @goal, @groups(way))
 }
+
+fn Case.survey(self, way: Way) -> Survey { survey.of(@machine, @start, @goal, @groups(way)) }
 
 // Plays out every branch from a step on the model, and returns how long the longest is.
 fn Case.longest_branch(self, plan: Plan<Int, Int, Int>, position: Int, states: [Int]) -> Int {
@@ -123,6 +130,35 @@ test "whatever the budget, a search's answer is true, and more never makes it wo
           expect length <= (best else length) and (length == fewest or not is_shortest)
           best = length
         }
+      }
+    }
+  }
+}
+
+test "the two models agree" (seed: u32) {
+  var rng = random.new(seed)
+  case = random_case(edit rng)
+  for way in Way.all {
+    expect case.survey(way).fewest_commands == case.fewest_commands(way)
+  }
+}
+
+test "on up to 16 states, impossible takes exactly the work of trying everything" (seed: u32) {
+  var rng = random.new(seed)
+  for size in 1..=16 {
+    machine = model.random_machine_of_size(edit rng, size)
+    case = random_case_on(edit rng, machine)
+    for way in Way.all {
+      Survey { work, fewest_commands } = case.survey(way)
+      if fewest_commands is some(length) {
+        expect case.search(way, work) == :found(Found { length, is_shortest: true })
+      } else {
+        expect case.search(way, work) is :impossible and case.search(way, work - 1) is :exhausted
+      }
+
+      match case.search(way, rng.below(max(work, 1))) {
+        :found(found) => expect found.length == fewest_commands or not found.is_shortest
+        search => expect search is :exhausted
       }
     }
   }

@@ -17,7 +17,7 @@ test "a goal that needs replies has a plan but no sequence" {
 }
 
 test "Černý's machines take the known number of commands" {
-  size = each(2..=10)
+  size = each(2..=14)
   :found(sequence) = ring(size).find_sequence(:identify) else panic("there is one")
   expect sequence.commands.size == (size - 1) * (size - 1) and sequence.plan.is_shortest
 }
