@@ -83,6 +83,8 @@ pub fn Tracker.report(edit self, report: Report<S, C, R>) fails ReportError<S, C
   claim succeeds
     == (reports.first_unknown(@device.names, report) is none
       and reports.fits(@device, old @possible, report))
+  claim (fails :unknown(_)) == (reports.first_unknown(@device.names, report) is not none)
+  claim if fails :contradiction(states) { states == (old @possible).keys() }
   claim if fails { identical(@possible, @device.names.states) }
   claim identical(@device, old @device)
 
@@ -102,10 +104,18 @@ pub fn Tracker.report(edit self, report: Report<S, C, R>) fails ReportError<S, C
 }
 
 // Makes every state possible again, as after a power cut or a repair.
-pub fn Tracker.forget(edit self) { @possible = @device.names.states }
+pub fn Tracker.forget(edit self) {
+  claim identical(@possible, @device.names.states) and identical(@device, old @device)
+
+  @possible = @device.names.states
+}
 
 // The device's state, if only one is possible.
 pub fn Tracker.state(self) -> S? {
+  claim every state: S {
+    (result == state) == (@possible.has(state) and every other in @possible { other == state })
+  }
+
   if @possible.size == 1 { @possible.key_at(0) } else { none }
 }
 
@@ -124,6 +134,7 @@ pub fn Tracker.find_plan(
   goal: Goal<S>,
   budget: Size = default_budget,
 ) -> Search<Plan<S, C, R>> fails Unknown<S, C, R> {
+  claim succeeds == @knows(goal)
   claim if succeeds and result is :found(plan) { @can_use(plan) and plan.goal == goal }
 
   @check_goal(goal)
@@ -137,6 +148,7 @@ pub fn Tracker.find_sequence(
   goal: Goal<S>,
   budget: Size = default_budget,
 ) -> Search<Sequence<S, C, R>> fails Unknown<S, C, R> {
+  claim succeeds == @knows(goal)
   claim if succeeds and result is :found(sequence) {
     @can_use(sequence.plan) and sequence.plan.goal == goal
   }
@@ -173,6 +185,12 @@ fn Tracker.check_goal(self, goal: Goal<S>) fails Unknown<S, C, R> {
   if goal is :reach(states) and @device.names.first_unknown(states, [], []) is some(name) {
     fail name
   }
+}
+
+// Whether each state that the goal names is described.
+pub spec fn Tracker.knows(self, goal: Goal<S>) -> Bool {
+  :reach(states) = goal else return true
+  every state in states { @device.names.states.has(state) }
 }
 
 // Whether the plan starts from every possible state, and safely reaches its goal on this device.
