@@ -57,6 +57,7 @@ pub type Tracker<S: Key + Copy + Owned, C: Key + Copy + Owned, R: Key + Copy + O
 // Starts with every state possible.
 pub fn Tracker.new(described: Description<S, C, R>) -> Tracker<S, C, R>
     fails DescriptionError<S, C, R> {
+  claim succeeds == (described.lists_its_names() and described.is_complete())
   claim if succeeds { result.device.matches(described) }
   claim if succeeds {
     every state: S { result.possible.has(state) == described.states.has(state) }

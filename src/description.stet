@@ -21,6 +21,30 @@ pub data Description<S, C, R> {
   drifts: List<Drift<S>> = [],
 }
 
+// Whether it has a state and a reply, and lists every name that it uses.
+pub spec fn Description.lists_its_names<S: Key, C: Key, R: Key>(self) -> Bool {
+  not @states.is_empty()
+    and not @replies.is_empty()
+    and (every move in @moves {
+      @states.has(move.from)
+        and @commands.has(move.command)
+        and @replies.has(move.reply)
+        and @states.has(move.to)
+    })
+    and (every pair in @forbidden { @states.has(pair.0) and @commands.has(pair.1) })
+    and every drift in @drifts { @states.has(drift.from) and @states.has(drift.to) }
+}
+
+// Whether each command has a move in each state where it isn't forbidden.
+pub spec fn Description.is_complete<S: Key, C: Key, R: Key>(self) -> Bool {
+  every state in @states {
+    every command in @commands {
+      @forbidden.has((state, command))
+        or any move in @moves { move.from == state and move.command == command }
+    }
+  }
+}
+
 // Something that was named, but isn't among the description's states, commands or replies.
 pub type Unknown<S, C, R> = state(S) | command(C) | reply(R)
 

@@ -19,29 +19,79 @@ pub type Device<S: Key + Copy + Owned, C: Key + Copy + Owned, R: Key + Copy + Ow
   claim every _, drifts in @drifts {
     every drift in drifts { @names.states.has(drift.to) }
   }
+  claim every state in @names.states {
+    every command in @names.commands {
+      @forbidden.has((state, command))
+        or (@moves.get((state, command)) is some(moves) and not moves.is_empty())
+    }
+  }
 
 pub fn Device.new(description: Description<S, C, R>) -> Device<S, C, R>
     fails DescriptionError<S, C, R> {
+  claim succeeds == (description.lists_its_names() and description.is_complete())
   claim if succeeds { result.matches(description) }
 
-  device = Device {
-    names: Names.of(description),
-    moves: description.moves.group_by(move => (move.from, move.command)),
-    drifts: description.drifts.group_by(drift => drift.from),
-    forbidden: Set.of(description.forbidden),
+  names = Names.of(description)
+  moves = index_moves(description.moves)
+  forbidden = Set.of(description.forbidden)
+  check_complete(names, moves, forbidden)
+  Device { names, moves, drifts: index_drifts(description.drifts), forbidden }
+}
+
+// Refuses a command that has no move where it isn't forbidden. To guess that it's ignored could
+// lose the true state, and to guess that it's forbidden could call a goal impossible because of a
+// line that was forgotten.
+fn check_complete<S: Key + Copy + Owned, C: Key + Copy + Owned, R: Key + Copy + Owned>(
+  names: Names<S, C, R>,
+  moves: Map<(S, C), List<Move<S, C, R>>>,
+  forbidden: Set<(S, C)>,
+) fails DescriptionError<S, C, R> {
+  claim succeeds == every state in names.states {
+    every command in names.commands {
+      moves.has((state, command)) or forbidden.has((state, command))
+    }
   }
 
-  // To guess that such a command is ignored could lose the true state, and to guess that it's
-  // forbidden could call a goal impossible because of a line that was forgotten.
-  for state in device.names.states {
-    for command in device.names.commands {
-      if device.is_unpredictable(state, command) and not device.forbids(state, command) {
+  for state in names.states {
+    for command in names.commands {
+      if not moves.has((state, command)) and not forbidden.has((state, command)) {
         fail :undescribed(state, command)
       }
     }
   }
+}
 
-  device
+fn index_moves<S: Key + Copy + Owned, C: Key + Copy + Owned, R: Key + Copy + Owned>(
+  moves: [Move<S, C, R>],
+) -> Map<(S, C), List<Move<S, C, R>>> {
+  claim every pair: (S, C) {
+    (result.get(pair) else []) == moves.filter(move => (move.from, move.command) == pair)
+  }
+
+  claim every from: S {
+    every command: C {
+      result.has((from, command))
+        == any move in moves { move.from == from and move.command == command }
+    }
+  }
+
+  claim every _, group in result {
+    not group.is_empty() and every move in group { moves.has(move) }
+  }
+
+  moves.group_by(move => (move.from, move.command))
+}
+
+fn index_drifts<S: Key + Copy + Owned>(drifts: [Drift<S>]) -> Map<S, List<Drift<S>>> {
+  claim every state: S {
+    (result.get(state) else []) == drifts.filter(drift => drift.from == state)
+  }
+
+  claim every _, group in result {
+    every drift in group { drifts.has(drift) }
+  }
+
+  drifts.group_by(drift => drift.from)
 }
 
 pub fn Device.forbids(self, state: S, command: C) -> Bool { @forbidden.has((state, command)) }

@@ -10,6 +10,19 @@ pub data Names<S: Key + Copy + Owned, C: Key + Copy + Owned, R: Key + Copy + Own
 
 pub fn Names.of(description: Description<S, C, R>) -> Names<S, C, R>
     fails DescriptionError<S, C, R> {
+  claim succeeds == description.lists_its_names()
+  claim if succeeds {
+    not result.states.is_empty() and not result.replies.is_empty()
+  }
+
+  claim if succeeds {
+    (every state: S { result.states.has(state) == description.states.has(state) })
+      and (every command: C {
+        result.commands.has(command) == description.commands.has(command)
+      })
+      and every reply: R { result.replies.has(reply) == description.replies.has(reply) }
+  }
+
   claim if succeeds {
     (every move in description.moves {
       result.states.has(move.to)
