@@ -2,7 +2,7 @@
 
 pub module
 
-part proofs/laws
+part proofs/following, proofs/tracking
 
 import ./src/description
 import ./src/device { Device }

@@ -9,6 +9,7 @@ pub type Sequence<S: Key + Copy + Owned, C: Key + Copy + Owned, R: Key + Copy + 
 }
   claim @plan.steps.size == @commands.size + 1 and @plan.steps[@commands.size].action is :done
   claim every at, command in @commands { @plan.steps[at].action == :send(command, at + 1) }
+  claim @plan.max_commands() == @commands.size
 
 // The states that the device could be in after the last command.
 pub fn Sequence.final_states(self) -> read Set<S> { @plan.steps[@commands.size].possible }
@@ -20,6 +21,7 @@ pub fn of<S: Key + Copy + Owned, C: Key + Copy + Owned, R: Key + Copy + Owned>(
   claim if result is some(sequence) { identical(sequence.plan, old plan) }
 
   last = plan.steps.size - 1
+  if plan.max_commands() != last { return none }
   var commands = List<C>()
   for at in 0..last {
     :send(command, next) = plan.steps[at].action else return none

@@ -1,4 +1,5 @@
-// Laws about whole runs, as functions that make those runs and are proved to return true.
+// The law about tracking over a whole run, as a function that makes the run and is proved to return
+// true.
 part of recovery
 
 // Something that the device really does.
@@ -183,75 +184,5 @@ proof fn closed_confines(
   } by {
     prove device.moves_from(move.from, move.command).has(move)
     prove device.can_lead(move.from, move.command, device.names.replies, move.to)
-  }
-}
-
-// A driver that takes the advice and gets a reply to each command is never off its plan, and sends
-// no more commands than the plan says. The run stops at a reply that fits no state.
-fn finishes_in_time(
-  take start: Tracker<Int, Int, Int>,
-  plan: Plan<Int, Int, Int>,
-  replies: [Int],
-) -> Bool {
-  proved require start.can_use(plan)
-  claim result
-
-  var tracker = start
-  for sent, reply in replies {
-    invariant plans.is_sound(tracker.device, plan)
-    invariant any step in plan.steps {
-      step.commands_left <= plan.max_commands() - sent and step.possible.has_all(tracker.possible)
-    }
-
-    spec step = plan.steps[plans.position_for(plan, tracker.possible) else 0]
-    prove step.possible.has_all(tracker.possible)
-    prove step.commands_left <= plan.max_commands() - sent
-    proof pigeonhole(tracker.possible.keys(), state => state, step.possible.keys())
-    prove if step.action is :done { plans.is_met(plan.goal, tracker.possible) }
-    prove if step.action.command() is some(command) { tracker.is_safe(command) }
-    match tracker.advise(plan) {
-      :done => return true
-      :off_plan => return false
-      :send(command) => {
-        prove step.commands_left > 0
-        if sent >= plan.max_commands() { return false }
-        spec before = tracker.possible
-        prove step.action.command() == command and step.possible.has_all(before)
-        tracker.report(:replied(command, reply)) catch _ { return true }
-        proof reply_leads_on(tracker.device, plan, step, before, command, reply)
-        spec next = plan.steps[step.action.next(reply) else 0]
-        prove next.possible.has_all(tracker.possible)
-      }
-    }
-  }
-
-  true
-}
-
-// After a reply that fits, the step that it leads to allows for every state that could be true.
-proof fn reply_leads_on(
-  device: Device<Int, Int, Int>,
-  plan: Plan<Int, Int, Int>,
-  step: Step<Int, Int, Int>,
-  before: Set<Int>,
-  command: Int,
-  reply: Int,
-) {
-  require plans.is_sound(device, plan),
-    plans.is_sound_step(device, plan.goal, plan.steps, step),
-    step.possible.has_all(before)
-  require step.action.command() == command, reports.fits(device, before, :replied(command, reply))
-
-  claim step.action.next(reply) is some(position)
-    and position < plan.steps.size
-    and plan.steps[position].commands_left < step.commands_left
-    and reports.covers(device, before, :replied(command, reply), plan.steps[position].possible)
-
-  prove every from in before {
-    every to: Int {
-      if reports.explains(device, :replied(command, reply), from, to) {
-        plans.leads_on(plan.steps, step, reply, to)
-      }
-    }
   }
 }
