@@ -60,33 +60,37 @@ pub fn Graph.expand(edit self, node: Int) -> List<Int> fails OutOfBudget {
   var choices = List<Int>()
   for command in 0..@problem.command_count {
     @spend(@states(node).size)
-    var outcomes = @outcomes(node, command) else continue
-    @spend(outcomes.size)
-    outcomes.sort_by(outcome => outcome.reply)
-    var branches = List<Branch>()
-    for alike in outcomes.chunks_by(outcome => outcome.reply) {
-      states = @with_drifts(alike)
-      branches.push(Branch { reply: alike[0].reply, node: @node_for(states) })
-    }
-
-    for branch in branches { @nodes.value_at(branch.node).arrivals.push(@choices.size) }
-    choices.push(@choices.size)
-    @choices.push(Choice { from: node, command, branches })
+    if @problem.allows(@states(node), command) { choices.push(@add_choice(node, command)) }
   }
 
   @nodes.value_at(node).choices = choices
   choices
 }
 
-// All that a command can do from a node, or none if it's forbidden in one of the node's states.
-fn Graph.outcomes(self, node: Int, command: Int) -> List<Outcome>? {
-  var all = List<Outcome>()
-  for state in @states(node) {
-    outcomes = @problem.states[state].outcomes[command]
-    if outcomes.is_empty() { return none }
-    all.extend(outcomes)
+// Works out where a safe command leads from a node, and returns the number of that choice.
+fn Graph.add_choice(edit self, from: Int, command: Int) -> Int fails OutOfBudget {
+  var outcomes = @problem.outcomes(@states(from), command)
+  @spend(outcomes.size)
+  outcomes.sort_by(outcome => outcome.reply)
+  var branches = List<Branch>()
+  for alike in outcomes.chunks_by(outcome => outcome.reply) {
+    states = @with_drifts(alike)
+    branches.push(Branch { reply: alike[0].reply, node: @node_for(states) })
   }
 
+  for branch in branches { @nodes.value_at(branch.node).arrivals.push(@choices.size) }
+  @choices.push(Choice { from, command, branches })
+  @choices.size - 1
+}
+
+fn Problem.allows(self, states: [u32], command: Int) -> Bool {
+  states.all(state => not @states[state].outcomes[command].is_empty())
+}
+
+// All that a command can do from these states.
+fn Problem.outcomes(self, states: [u32], command: Int) -> List<Outcome> {
+  var all = List<Outcome>()
+  for state in states { all.extend(@states[state].outcomes[command]) }
   all
 }
 

@@ -48,3 +48,21 @@ test "work is paid for once, and never goes over the budget" {
   expect enough.expand(root) == [0] and enough.expand(root) == [0] and enough.work == 9
   expect too_little.expand(root) fails OutOfBudget {}
 }
+
+// Gathering those moves at each node would take far longer than a test may.
+test "a command that one state forbids takes no time for its moves in the others" {
+  // Command 0 counts down. Command 1 has a million moves in state 0, and is forbidden elsewhere.
+  states = List.filled_by(100_001, state => NumberedState {
+    outcomes: [
+      [Outcome { reply: 0, to: u32(max(state - 1, 0)) }],
+      List.filled(if state == 0 { 1_000_000 } else { 0 }, Outcome { reply: 0, to: 0 }),
+    ],
+    drifts: [],
+    is_target: true,
+  })
+
+  var graph =
+    Graph.new(Problem { states, command_count: 2, must_identify: true }, [0, 100_000], 600_000)
+  for node in 0..100_000 { expect graph.expand(node) == [node] }
+  expect graph.work == 600_000
+}
