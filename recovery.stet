@@ -9,6 +9,7 @@ import ./src/device { Device }
 import ./src/plan as plans
 import ./src/planner
 import ./src/reports
+import ./src/search/graph { Graph }
 import ./src/sequence as sequences
 
 pub type Description<S, C, R> = description.Description<S, C, R>
@@ -138,6 +139,10 @@ pub fn Tracker.find_plan(
   claim succeeds == @knows(goal)
   claim if succeeds and result is :found(plan) { @can_use(plan) and plan.goal == goal }
 
+  // There's one search, which gets just this budget, and is only exhausted if it's refused more.
+  claim before Graph.new(_, _, given) { given == budget and not Graph.new called }
+  claim if succeeds and result is :exhausted { Graph.spend failed _ }
+
   @check_goal(goal)
   planner.find(@device, @possible, goal, :used, budget)
 }
@@ -153,6 +158,10 @@ pub fn Tracker.find_sequence(
   claim if succeeds and result is :found(sequence) {
     @can_use(sequence.plan) and sequence.plan.goal == goal
   }
+
+  // There's one search, which gets just this budget, and is only exhausted if it's refused more.
+  claim before Graph.new(_, _, given) { given == budget and not Graph.new called }
+  claim if succeeds and result is :exhausted { Graph.spend failed _ }
 
   @check_goal(goal)
   match planner.find(@device, @possible, goal, :ignored, budget) {

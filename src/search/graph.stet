@@ -37,12 +37,16 @@ pub type Graph {
   pub readonly choices: List<Choice> = [],
   // A unit of work is trying a command in a state, or following one move or drift.
   pub readonly work: Int = 0,
-  budget: Size,
+  pub readonly budget: Size,
   // Marks the states of the set that's being built. It's all false in between.
   is_marked: List<Bool>,
 }
+  claim 0 <= @work <= @budget
+  claim every method { @budget == old @budget and @work >= old @work }
 
 pub fn Graph.new(take problem: Problem, take start: List<u32>, budget: Size) -> Graph {
+  claim result.budget == budget and result.work == 0
+
   var graph = Graph { is_marked: List.filled(problem.states.size, false), problem, budget }
   start.sort()
   _ = graph.node_for(start)
@@ -69,6 +73,10 @@ pub fn Graph.expand(edit self, node: Int) -> List<Int> fails OutOfBudget {
 
 // Works out where a safe command leads from a node, and returns the number of that choice.
 fn Graph.add_choice(edit self, from: Int, command: Int) -> Int fails OutOfBudget {
+  claim if succeeds {
+    @work >= old @work + @problem.move_count((old self).states(from), command)
+  }
+
   var outcomes = @problem.outcomes(@states(from), command)
   @spend(outcomes.size)
   outcomes.sort_by(outcome => outcome.reply)
@@ -96,9 +104,13 @@ fn Problem.outcomes(self, states: [u32], command: Int) -> List<Outcome> {
 
 // The states that these outcomes lead to, and those that they can drift to, in order.
 fn Graph.with_drifts(edit self, outcomes: [Outcome]) -> List<u32> fails OutOfBudget {
+  claim if succeeds { @work == old @work + @problem.drift_count(result) }
+
   var states = List<u32>(), done = 0, followed = 0
   for outcome in outcomes { add_once(edit states, edit @is_marked, outcome.to) }
   while done < states.size {
+    invariant 0 <= done <= states.size and followed == @problem.drift_count(states[..done])
+
     drifts = @problem.states[states[done]].drifts
     for to in drifts { add_once(edit states, edit @is_marked, to) }
     followed += drifts.size
@@ -122,6 +134,10 @@ fn Graph.node_for(edit self, states: [u32]) -> Int {
 }
 
 fn Graph.spend(edit self, work: Int) fails OutOfBudget {
+  require work >= 0
+  claim fails == (old @work + work > @budget)
+  claim @work == old @work + if succeeds { work } else { 0 }
+
   if work > @budget - @work { fail OutOfBudget {} }
   @work += work
 }
@@ -152,4 +168,24 @@ pub fn Graph.routes(self) -> List<Route?> {
   }
 
   routes
+}
+
+// The claims are written in terms of these definitions.
+
+pub spec fn Problem.drifts_from(self, state: Int) -> [u32] {
+  numbered = @states.get(state) else return []
+  numbered.drifts
+}
+
+spec fn Problem.drift_count(self, states: [u32]) -> Int {
+  states.sum(state => @drifts_from(state).size)
+}
+
+pub spec fn Problem.moves_from(self, state: Int, command: Int) -> [Outcome] {
+  numbered = @states.get(state) else return []
+  numbered.outcomes.get(command) else []
+}
+
+spec fn Problem.move_count(self, states: [u32], command: Int) -> Int {
+  states.sum(state => @moves_from(state, command).size)
 }

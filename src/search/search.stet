@@ -7,12 +7,14 @@ pub data Solution { routes: List<Route?>, is_shortest: Bool }
 pub type Verdict = found(Solution) | impossible | exhausted
 
 pub fn solve(edit graph: Graph) -> Verdict {
-  var sweep = Sweep.new()
+  claim if result is :exhausted { Graph.spend failed OutOfBudget }
+
+  var sweep = Sweep.new(), has_run_out = false
 
   // What was explored before the budget ran out may be enough, so it's judged like any other graph.
-  explore(edit graph, edit sweep) catch OutOfBudget {} {}
+  explore(edit graph, edit sweep) catch OutOfBudget {} { has_run_out = true }
   routes = graph.routes()
-  route = routes[root] else return if sweep.has_seen_all() { :impossible } else { :exhausted }
+  route = routes[root] else return if has_run_out { :exhausted } else { :impossible }
   :found(Solution { is_shortest: sweep.rules_out_less_than(route.length), routes })
 }
 
