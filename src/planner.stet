@@ -1,7 +1,8 @@
 // Numbers a device for the search, and turns what that finds into a checked plan.
 import ./device { Device }
 import ./plan { Action, Goal, Plan, Step }
-import ./search/graph { Graph, NumberedState, Outcome, Problem, Route, root }
+import ./search/graph { Graph, Route, root }
+import ./search/problem { NumberedState, Outcome, Problem }
 import ./search/search
 
 pub type Search<T> =
@@ -27,7 +28,7 @@ pub fn find<S: Key + Copy + Owned, C: Key + Copy + Owned, R: Key + Copy + Owned>
   }
 
   numbered_start = start.map(state => u32(number_of(device.names.states, state)))
-  var graph = Graph.new(problem(device, goal, replies), numbered_start, budget)
+  var graph = Graph.new(numbered(device, goal, replies), numbered_start, budget)
   match search.solve(edit graph) {
     :impossible => :impossible
     :exhausted => :exhausted
@@ -41,7 +42,7 @@ pub fn find<S: Key + Copy + Owned, C: Key + Copy + Owned, R: Key + Copy + Owned>
   }
 }
 
-fn problem<S: Key + Copy + Owned, C: Key + Copy + Owned, R: Key + Copy + Owned>(
+fn numbered<S: Key + Copy + Owned, C: Key + Copy + Owned, R: Key + Copy + Owned>(
   device: Device<S, C, R>,
   goal: Goal<S>,
   replies: Replies,

@@ -1,19 +1,6 @@
 // The part of a search's graph that has been explored. A node is a set of possible states. It has a
 // choice for each command that's safe in all of them, and a choice has a branch for each reply.
-//
-// States, commands and replies are numbers here, so that a set is quick to build and to look up.
-
-pub data Outcome { reply: Int, to: u32 }
-
-pub data NumberedState {
-  // What each command can do. A command that's forbidden in this state has no outcomes.
-  outcomes: List<List<Outcome>>,
-  drifts: List<u32>,
-  is_target: Bool,
-}
-
-// The goal is a set with only targets in it, and with only one state if `must_identify` is true.
-pub data Problem { states: List<NumberedState>, command_count: Size, must_identify: Bool }
+import ./problem { Outcome, Problem }
 
 pub data Node {
   is_goal: Bool,
@@ -91,17 +78,6 @@ fn Graph.add_choice(edit self, from: Int, command: Int) -> Int fails OutOfBudget
   @choices.size - 1
 }
 
-fn Problem.allows(self, states: [u32], command: Int) -> Bool {
-  states.all(state => not @states[state].outcomes[command].is_empty())
-}
-
-// All that a command can do from these states.
-fn Problem.outcomes(self, states: [u32], command: Int) -> List<Outcome> {
-  var all = List<Outcome>()
-  for state in states { all.extend(@states[state].outcomes[command]) }
-  all
-}
-
 // The states that these outcomes lead to, and those that they can drift to, in order.
 fn Graph.with_drifts(edit self, outcomes: [Outcome]) -> List<u32> fails OutOfBudget {
   claim if succeeds { @work == old @work + @problem.drift_count(result) }
@@ -128,9 +104,7 @@ fn add_once(edit states: List<u32>, edit is_marked: [Bool], state: u32) {
 }
 
 fn Graph.node_for(edit self, states: [u32]) -> Int {
-  is_goal = (states.size == 1 or not @problem.must_identify)
-    and states.all(state => @problem.states[state].is_target)
-  @nodes.position_or_insert(states, Node { is_goal })
+  @nodes.position_or_insert(states, Node { is_goal: @problem.is_goal(states) })
 }
 
 fn Graph.spend(edit self, work: Int) fails OutOfBudget {
@@ -168,24 +142,4 @@ pub fn Graph.routes(self) -> List<Route?> {
   }
 
   routes
-}
-
-// The claims are written in terms of these definitions.
-
-pub spec fn Problem.drifts_from(self, state: Int) -> [u32] {
-  numbered = @states.get(state) else return []
-  numbered.drifts
-}
-
-spec fn Problem.drift_count(self, states: [u32]) -> Int {
-  states.sum(state => @drifts_from(state).size)
-}
-
-pub spec fn Problem.moves_from(self, state: Int, command: Int) -> [Outcome] {
-  numbered = @states.get(state) else return []
-  numbered.outcomes.get(command) else []
-}
-
-spec fn Problem.move_count(self, states: [u32], command: Int) -> Int {
-  states.sum(state => @moves_from(state, command).size)
 }

@@ -1,3 +1,5 @@
+import ./problem { NumberedState }
+
 // A dial with three positions. Command 0 turns it, and clicks as it comes round to 0. Command 1
 // does nothing, and is forbidden in position 2.
 fn dial(drifts_from_0: List<u32> = []) -> Problem {

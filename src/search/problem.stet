@@ -1,0 +1,78 @@
+// A device and a goal, as a search sees them. States, commands and replies are numbers here, so
+// that a set is quick to build and to look up.
+
+pub data Outcome { reply: Int, to: u32 }
+
+pub data NumberedState {
+  // What each command can do. A command that's forbidden in this state has no outcomes.
+  outcomes: List<List<Outcome>>,
+  drifts: List<u32>,
+  is_target: Bool,
+}
+
+// The goal is a set with only targets in it, and with only one state if `must_identify` is true.
+pub data Problem { states: List<NumberedState>, command_count: Size, must_identify: Bool }
+
+pub fn Problem.is_goal(self, states: [u32]) -> Bool {
+  claim result == not @misses_goal(states)
+
+  states.all(state => @states[state].is_target and (state == states[0] or not @must_identify))
+}
+
+pub fn Problem.allows(self, states: [u32], command: Int) -> Bool {
+  claim result == @is_safe(states, command)
+
+  states.all(state => not @states[state].outcomes[command].is_empty())
+}
+
+// All that a command can do from these states.
+pub fn Problem.outcomes(self, states: [u32], command: Int) -> List<Outcome> {
+  claim result.size == @move_count(states, command)
+  claim every outcome in result { @can_happen(states, command, outcome) }
+
+  var all = List<Outcome>()
+  for state in states { all.extend(@states[state].outcomes[command]) }
+  all
+}
+
+// The claims are written in terms of these definitions.
+
+pub spec fn Problem.drifts_from(self, state: Int) -> [u32] {
+  numbered = @states.get(state) else return []
+  numbered.drifts
+}
+
+pub spec fn Problem.drift_count(self, states: [u32]) -> Int {
+  states.sum(state => @drifts_from(state).size)
+}
+
+pub spec fn Problem.moves_from(self, state: Int, command: Int) -> [Outcome] {
+  numbered = @states.get(state) else return []
+  numbered.outcomes.get(command) else []
+}
+
+pub spec fn Problem.move_count(self, states: [u32], command: Int) -> Int {
+  states.sum(state => @moves_from(state, command).size)
+}
+
+pub spec fn Problem.is_target(self, state: Int) -> Bool {
+  @states.get(state) is some(numbered) and numbered.is_target
+}
+
+pub spec fn Problem.misses_goal(self, states: [u32]) -> Bool {
+  opaque
+
+  any state in states {
+    not @is_target(state) or (@must_identify and state != states[0])
+  }
+}
+
+pub spec fn Problem.is_safe(self, states: [u32], command: Int) -> Bool {
+  opaque
+
+  every state in states { not @moves_from(state, command).is_empty() }
+}
+
+pub spec fn Problem.can_happen(self, states: [u32], command: Int, outcome: Outcome) -> Bool {
+  any state in states { @moves_from(state, command).has(outcome) }
+}
