@@ -1,6 +1,6 @@
 // The part of a search's graph that has been explored. A node is a set of possible states. It has a
 // choice for each command that's safe in all of them, and a choice has a branch for each reply.
-import ./problem { Outcome, Problem }
+import ./problem { Outcome, Problem, has, has_all }
 
 pub data Node {
   is_goal: Bool,
@@ -18,7 +18,7 @@ pub data OutOfBudget {}
 pub const root = 0
 
 pub type Graph {
-  problem: Problem,
+  pub readonly problem: Problem,
   // Each node is stored under its states, in order, and its position is its number.
   pub readonly nodes: Map<List<u32>, Node> = Map(),
   pub readonly choices: List<Choice> = [],
@@ -30,9 +30,29 @@ pub type Graph {
 }
   claim 0 <= @work <= @budget
   claim every method { @budget == old @budget and @work >= old @work }
+  // Every goal is marked as one, and no branch has a state that the device couldn't be in.
+  claim every node in 0..@nodes.size {
+    @nodes.value_at(node).is_goal or @problem.misses_goal(@nodes.key_at(node))
+  }
+  claim every choice in @choices {
+    every branch in choice.branches {
+      is_real(@problem, @nodes, choice.from, choice.command, branch)
+    }
+  }
+  // A node that has been expanded has a choice for every safe command.
+  claim every node in 0..@nodes.size {
+    if @nodes.value_at(node).choices is some(own) {
+      every command in 0..@problem.command_count {
+        if @problem.is_safe(@nodes.key_at(node), command) { offers(@choices, own, node, command) }
+      }
+    }
+  }
+  claim every method { @extends(old self) }
 
 pub fn Graph.new(take problem: Problem, take start: List<u32>, budget: Size) -> Graph {
   claim result.budget == budget and result.work == 0
+  claim identical(result.problem, old problem)
+  claim result.nodes.size > root and every state in result.states(root) { (old start).has(state) }
 
   var graph = Graph { is_marked: List.filled(problem.states.size, false), problem, budget }
   start.sort()
@@ -50,6 +70,11 @@ pub fn Graph.expand(edit self, node: Int) -> List<Int> fails OutOfBudget {
   if @node(node).choices is some(known) { return known }
   var choices = List<Int>()
   for command in 0..@problem.command_count {
+    invariant @extends(old self)
+    invariant every earlier in 0..command {
+      if @problem.is_safe(@nodes.key_at(node), earlier) { offers(@choices, choices, node, earlier) }
+    }
+
     @spend(@states(node).size)
     if @problem.allows(@states(node), command) { choices.push(@add_choice(node, command)) }
   }
@@ -64,12 +89,26 @@ fn Graph.add_choice(edit self, from: Int, command: Int) -> Int fails OutOfBudget
     @work >= old @work + @problem.move_count((old self).states(from), command)
   }
 
+  claim if succeeds {
+    0 <= result < @choices.size
+      and @choices[result].from == from
+      and @choices[result].command == command
+  }
+
   var outcomes = @problem.outcomes(@states(from), command)
   @spend(outcomes.size)
   outcomes.sort_by(outcome => outcome.reply)
   var branches = List<Branch>()
   for alike in outcomes.chunks_by(outcome => outcome.reply) {
+    invariant @extends(old self) and @work >= old @work + outcomes.size
+    invariant every branch in branches { is_real(@problem, @nodes, from, command, branch) }
+
     states = @with_drifts(alike)
+    prove every outcome in alike {
+      outcome.reply == alike[0].reply and @problem.can_happen(@nodes.key_at(from), command, outcome)
+    }
+
+    prove @problem.can_lead(@nodes.key_at(from), command, alike[0].reply, states)
     branches.push(Branch { reply: alike[0].reply, node: @node_for(states) })
   }
 
@@ -81,11 +120,13 @@ fn Graph.add_choice(edit self, from: Int, command: Int) -> Int fails OutOfBudget
 // The states that these outcomes lead to, and those that they can drift to, in order.
 fn Graph.with_drifts(edit self, outcomes: [Outcome]) -> List<u32> fails OutOfBudget {
   claim if succeeds { @work == old @work + @problem.drift_count(result) }
+  claim if succeeds { is_forced(@problem, outcomes, result) }
 
   var states = List<u32>(), done = 0, followed = 0
   for outcome in outcomes { add_once(edit states, edit @is_marked, outcome.to) }
   while done < states.size {
     invariant 0 <= done <= states.size and followed == @problem.drift_count(states[..done])
+    invariant is_forced(@problem, outcomes, states)
 
     drifts = @problem.states[states[done]].drifts
     for to in drifts { add_once(edit states, edit @is_marked, to) }
@@ -104,6 +145,8 @@ fn add_once(edit states: List<u32>, edit is_marked: [Bool], state: u32) {
 }
 
 fn Graph.node_for(edit self, states: [u32]) -> Int {
+  claim 0 <= result < @nodes.size and @nodes.key_at(result) == states
+
   @nodes.position_or_insert(states, Node { is_goal: @problem.is_goal(states) })
 }
 
@@ -142,4 +185,44 @@ pub fn Graph.routes(self) -> List<Route?> {
   }
 
   routes
+}
+
+// The claims are written in terms of these definitions.
+
+// Whether it has the same problem as an earlier graph, and that one's nodes and choices.
+pub spec fn Graph.extends(self, earlier: Graph) -> Bool {
+  identical(@problem, earlier.problem)
+    and earlier.choices.size <= @choices.size
+    and (every at in 0..earlier.choices.size { @choices[at] == earlier.choices[at] })
+    and earlier.nodes.size <= @nodes.size
+    and every node in 0..earlier.nodes.size { @nodes.key_at(node) == earlier.nodes.key_at(node) }
+}
+
+// Whether the command really can take the device down this branch.
+pub spec fn is_real(
+  problem: Problem,
+  nodes: Map<List<u32>, Node>,
+  from: Int,
+  command: Int,
+  branch: Branch,
+) -> Bool {
+  0 <= from < nodes.size
+    and 0 <= branch.node < nodes.size
+    and problem.can_lead(nodes.key_at(from), command, branch.reply, nodes.key_at(branch.node))
+}
+
+// Whether one of a node's own choices is to send this command.
+spec fn offers(choices: [Choice], own: [Int], node: Int, command: Int) -> Bool {
+  any at in own {
+    0 <= at < choices.size and choices[at].from == node and choices[at].command == command
+  }
+}
+
+// Whether every closed set that has the outcomes has these states too.
+spec fn is_forced(problem: Problem, outcomes: [Outcome], states: [u32]) -> Bool {
+  every marks: List<Bool> {
+    if problem.is_closed(marks) and (every outcome in outcomes { has(marks, outcome.to) }) {
+      has_all(marks, states)
+    }
+  }
 }

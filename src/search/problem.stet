@@ -76,3 +76,38 @@ pub spec fn Problem.is_safe(self, states: [u32], command: Int) -> Bool {
 pub spec fn Problem.can_happen(self, states: [u32], command: Int, outcome: Outcome) -> Bool {
   any state in states { @moves_from(state, command).has(outcome) }
 }
+
+// Whether the command can get this reply in one of the states `from`, after which the device could
+// be in any of the states `to`. That's so if they're in every set that allows for the reply.
+pub spec fn Problem.can_lead(self, from: [u32], command: Int, reply: Int, to: [u32]) -> Bool {
+  opaque
+
+  (any outcome: Outcome {
+    outcome.reply == reply and @can_happen(from, command, outcome)
+  })
+    and every marks: List<Bool> {
+      if @allows_for(marks, from, command, reply) { has_all(marks, to) }
+    }
+}
+
+// Whether the marked states have all that this reply to the command can lead to.
+pub spec fn Problem.allows_for(self, marks: [Bool], from: [u32], command: Int, reply: Int) -> Bool {
+  @is_closed(marks) and every outcome: Outcome {
+    if outcome.reply == reply and @can_happen(from, command, outcome) { has(marks, outcome.to) }
+  }
+}
+
+// Whether no drift leads out of the marked states.
+pub spec fn Problem.is_closed(self, marks: [Bool]) -> Bool {
+  every from in 0..marks.size {
+    every to in @drifts_from(from) {
+      if marks[from] { has(marks, to) }
+    }
+  }
+}
+
+pub spec fn has(marks: [Bool], number: Int) -> Bool { 0 <= number < marks.size and marks[number] }
+
+pub spec fn has_all(marks: [Bool], states: [u32]) -> Bool {
+  every state in states { has(marks, state) }
+}
