@@ -1,9 +1,10 @@
-// Numbers a device for the search, and turns what that finds into a checked plan.
+// Numbers a device for the search, and turns what that finds into a checked answer.
 import ./device { Device }
 import ./plan { Action, Goal, Plan, Step }
 import ./search/graph { Graph, Route, root }
 import ./search/problem { NumberedState, Outcome, Problem }
 import ./search/search
+import ./search/trap
 
 pub type Search<T> =
   | found(T)
@@ -30,7 +31,13 @@ pub fn find<S: Key + Copy + Owned, C: Key + Copy + Owned, R: Key + Copy + Owned>
   numbered_start = start.map(state => u32(number_of(device.names.states, state)))
   var graph = Graph.new(numbered(device, goal, replies), numbered_start, budget)
   match search.solve(edit graph) {
-    :impossible => :impossible
+    :impossible(trapped) => {
+      if not trap.check(graph, trapped) {
+        panic("the search's verdict of impossible fails its check")
+      }
+
+      :impossible
+    }
     :exhausted => :exhausted
     :found(solution) => {
       steps = steps_of(device, graph, solution.routes, replies)

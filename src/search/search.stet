@@ -4,7 +4,11 @@ import ./graph { Graph, OutOfBudget, Route, root }
 
 pub data Solution { routes: List<Route?>, is_shortest: Bool }
 
-pub type Verdict = found(Solution) | impossible | exhausted
+pub type Verdict =
+  | found(Solution)
+  // This marks the nodes that have no route.
+  | impossible(List<Bool>)
+  | exhausted
 
 pub fn solve(edit graph: Graph) -> Verdict {
   claim if result is :exhausted { Graph.spend failed OutOfBudget }
@@ -14,7 +18,10 @@ pub fn solve(edit graph: Graph) -> Verdict {
   // What was explored before the budget ran out may be enough, so it's judged like any other graph.
   explore(edit graph, edit sweep) catch OutOfBudget {} { has_run_out = true }
   routes = graph.routes()
-  route = routes[root] else return if has_run_out { :exhausted } else { :impossible }
+  route = routes[root] else {
+    return if has_run_out { :exhausted } else { :impossible(routes.map(other => other is none)) }
+  }
+
   :found(Solution { is_shortest: sweep.rules_out_less_than(route.length), routes })
 }
 
