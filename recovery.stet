@@ -138,6 +138,9 @@ pub fn Tracker.find_plan(
 ) -> Search<Plan<S, C, R>> fails Unknown<S, C, R> {
   claim succeeds == @knows(goal)
   claim if succeeds and result is :found(plan) { @can_use(plan) and plan.goal == goal }
+  claim if succeeds and result is :impossible {
+    every plan: Plan<S, C, R> { not (@can_use(plan) and plan.goal == goal) }
+  }
 
   // There's one search, which gets just this budget, and is only exhausted if it's refused more.
   claim before Graph.new(_, _, given) { given == budget and not Graph.new called }
@@ -157,6 +160,12 @@ pub fn Tracker.find_sequence(
   claim succeeds == @knows(goal)
   claim if succeeds and result is :found(sequence) {
     @can_use(sequence.plan) and sequence.plan.goal == goal
+  }
+
+  claim if succeeds and result is :impossible {
+    every sequence: Sequence<S, C, R> {
+      not (@can_use(sequence.plan) and sequence.plan.goal == goal)
+    }
   }
 
   // There's one search, which gets just this budget, and is only exhausted if it's refused more.

@@ -1,8 +1,11 @@
 // Numbers a device for the search, and turns what that finds into a checked answer.
+
+part proofs/impossible
+
 import ./device { Device }
 import ./plan { Action, Goal, Plan, Step }
-import ./search/graph { Graph, Route, root }
-import ./search/problem { NumberedState, Outcome, Problem }
+import ./search/graph { Branch, Graph, Route, is_real, root }
+import ./search/problem { NumberedState, Outcome, Problem, has, has_all }
 import ./search/search
 import ./search/trap
 
@@ -28,6 +31,8 @@ pub fn find<S: Key + Copy + Owned, C: Key + Copy + Owned, R: Key + Copy + Owned>
     found.goal == goal and found.steps[0].possible.has_all(start) and plan.is_sound(device, found)
   }
 
+  claim if result is :impossible { has_no_plan(device, start, goal, replies) }
+
   numbered_start = start.map(state => u32(number_of(device.names.states, state)))
   var graph = Graph.new(numbered(device, goal, replies), numbered_start, budget)
   match search.solve(edit graph) {
@@ -36,6 +41,7 @@ pub fn find<S: Key + Copy + Owned, C: Key + Copy + Owned, R: Key + Copy + Owned>
         panic("the search's verdict of impossible fails its check")
       }
 
+      proof trap_rules_out_plans(device, start, goal, replies, graph, trapped)
       :impossible
     }
     :exhausted => :exhausted
@@ -54,22 +60,49 @@ fn numbered<S: Key + Copy + Owned, C: Key + Copy + Owned, R: Key + Copy + Owned>
   goal: Goal<S>,
   replies: Replies,
 ) -> Problem {
+  claim is_faithful(device, goal, replies, result)
+
   names = device.names
   targets = if goal is :reach(states) { Set.of(states) } else { names.states }
-  states = names.states.map(state => NumberedState {
-    outcomes: names.commands.map(command => {
-      if device.forbids(state, command) { return List<Outcome>() }
-      device.moves_from(state, command).map(move => Outcome {
-        // To ignore the replies is to hear them all as one.
-        reply: if replies is :used { number_of(names.replies, move.reply) } else { 0 },
-        to: u32(number_of(names.states, move.to)),
-      })
-    }),
-    drifts: device.drifts_from(state).map(drift => u32(number_of(names.states, drift.to))),
-    is_target: targets.has(state),
-  })
+  Problem {
+    states: names.states.map(state => numbered_state(device, state, replies, targets.has(state))),
+    command_count: names.commands.size,
+    must_identify: goal is :identify,
+  }
+}
 
-  Problem { states, command_count: names.commands.size, must_identify: goal is :identify }
+fn numbered_state<S: Key + Copy + Owned, C: Key + Copy + Owned, R: Key + Copy + Owned>(
+  device: Device<S, C, R>,
+  state: S,
+  replies: Replies,
+  is_target: Bool,
+) -> NumberedState {
+  claim result.is_target == is_target
+  claim if device.names.states.has(state) { is_faithful_state(device, state, replies, result) }
+
+  NumberedState {
+    outcomes: device.names.commands.map(command => outcomes_of(device, state, command, replies)),
+    drifts: device.drifts_from(state).map(drift => u32(number_of(device.names.states, drift.to))),
+    is_target,
+  }
+}
+
+fn outcomes_of<S: Key + Copy + Owned, C: Key + Copy + Owned, R: Key + Copy + Owned>(
+  device: Device<S, C, R>,
+  state: S,
+  command: C,
+  replies: Replies,
+) -> List<Outcome> {
+  claim if device.names.states.has(state) and device.names.commands.has(command) {
+    are_faithful(device, state, command, replies, result)
+  }
+
+  if device.forbids(state, command) { return [] }
+  device.moves_from(state, command).map(move => Outcome {
+    // To ignore the replies is to hear them all as one.
+    reply: if replies is :used { number_of(device.names.replies, move.reply) } else { 0 },
+    to: u32(number_of(device.names.states, move.to)),
+  })
 }
 
 fn number_of<T: Key>(names: Set<T>, name: T) -> Int {
@@ -118,4 +151,29 @@ fn nodes_on_route(graph: Graph, routes: [Route?]) -> Set<Int> {
 
 fn route_from(routes: [Route?], node: Int) -> Route {
   routes[node] else panic("a route only leads to nodes that have routes")
+}
+
+// The claims are written in terms of these definitions.
+
+// Whether there's no plan at all, however long, that safely takes these states to the goal.
+pub spec fn has_no_plan<S: Key + Copy + Owned, C: Key + Copy + Owned, R: Key + Copy + Owned>(
+  device: Device<S, C, R>,
+  start: Set<S>,
+  goal: Goal<S>,
+  replies: Replies,
+) -> Bool {
+  every way: Plan<S, C, R> {
+    not (is_way(device, goal, replies, way) and way.steps[0].possible.has_all(start))
+  }
+}
+
+spec fn is_way<S: Key + Copy + Owned, C: Key + Copy + Owned, R: Key + Copy + Owned>(
+  device: Device<S, C, R>,
+  goal: Goal<S>,
+  replies: Replies,
+  way: Plan<S, C, R>,
+) -> Bool {
+  way.goal == goal
+    and plan.is_sound(device, way)
+    and (replies is :used or every step in way.steps { step.action is not :branch(_, _) })
 }

@@ -11,6 +11,7 @@ pub type Verdict =
   | exhausted
 
 pub fn solve(edit graph: Graph) -> Verdict {
+  claim graph.extends(old graph)
   claim if result is :exhausted { Graph.spend failed OutOfBudget }
 
   var sweep = Sweep.new(), has_run_out = false
