@@ -67,10 +67,14 @@ pub fn Graph.states(self, node: Int) -> [u32] { @nodes.key_at(node) }
 // Returns a node's choices, and works them out if that's still to do. After a failure the graph
 // can still be read, and every choice that it has is complete.
 pub fn Graph.expand(edit self, node: Int) -> List<Int> fails OutOfBudget {
+  claim if succeeds and (old self).node(node).choices is none {
+    @work >= old @work + @problem.command_count * (old self).states(node).size
+  }
+
   if @node(node).choices is some(known) { return known }
   var choices = List<Int>()
   for command in 0..@problem.command_count {
-    invariant @extends(old self)
+    invariant @extends(old self) and @work >= old @work + command * (old self).states(node).size
     invariant every earlier in 0..command {
       if @problem.is_safe(@nodes.key_at(node), earlier) { offers(@choices, choices, node, earlier) }
     }
