@@ -192,7 +192,7 @@ pub fn Tracker.advise(self, plan: Plan<S, C, R>) -> Advice<C> {
 
   claim (result is :done) == plans.is_met(plan.goal, @possible)
 
-  if plans.is_met(plan.goal, @possible) { return :done }
+  if plans.Finish.of(plan.goal).is_reached(@possible) { return :done }
   position = plans.position_for(plan, @possible) else return :off_plan
   command = plan.steps[position].action.command() else return :off_plan
 

@@ -147,6 +147,6 @@ fn resets_unwatched(
   match sequence.commands.get(sent) {
     some(command) => not description.forbidden.has((state, command))
     none => sequence.final_states().has(state)
-      and plans.is_met(sequence.plan.goal, sequence.final_states())
+      and plans.Finish.of(sequence.plan.goal).is_reached(sequence.final_states())
   }
 }

@@ -91,17 +91,18 @@ pub fn checked<S: Key + Copy + Owned, C: Key + Copy + Owned, R: Key + Copy + Own
   }
 
   if steps.is_empty() or not steps[0].possible.has_all(start) { return none }
-  if not steps.all(step => check_step(device, goal, steps, step)) { return none }
+  finish = Finish.of(goal)
+  if not steps.all(step => check_step(device, finish, steps, step)) { return none }
   Plan { goal, steps, is_shortest }
 }
 
 fn check_step<S: Key + Copy + Owned, C: Key + Copy + Owned, R: Key + Copy + Owned>(
   device: Device<S, C, R>,
-  goal: Goal<S>,
+  finish: Finish<S>,
   steps: [Step<S, C, R>],
   step: Step<S, C, R>,
 ) -> Bool {
-  claim if result { is_sound_step(device, goal, steps, step) }
+  claim if result { is_sound_step(device, finish.goal, steps, step) }
 
   if not step.possible.all(
     state => device.drifts_from(state).all(drift => step.possible.has(drift.to))
@@ -109,7 +110,7 @@ fn check_step<S: Key + Copy + Owned, C: Key + Copy + Owned, R: Key + Copy + Owne
     return false
   }
 
-  command = step.action.command() else return is_met(goal, step.possible)
+  command = step.action.command() else return finish.is_reached(step.possible)
   step.commands_left > 0 and device.is_safe(step.possible, command) and step.possible.all(state => {
     moves = device.moves_from(state, command)
     not moves.is_empty() and moves.all(move => leads_on(steps, step, move.reply, move.to))
@@ -145,7 +146,27 @@ pub fn Action.next(self, reply: R) -> Size? {
   }
 }
 
-pub fn is_met<S: Key + Copy + Owned>(goal: Goal<S>, possible: Set<S>) -> Bool {
+// A goal, with its targets in a Set so that a long list of them is only read once.
+pub type Finish<S: Key + Copy + Owned> { goal: Goal<S>, targets: Set<S> }
+  claim if @goal is :reach(states) {
+    every state: S { @targets.has(state) == states.has(state) }
+  }
+
+pub fn Finish.of(goal: Goal<S>) -> Finish<S> {
+  claim identical(result.goal, goal)
+
+  Finish { goal, targets: if goal is :reach(states) { Set.of(states) } else { Set<S>() } }
+}
+
+pub fn Finish.is_reached(self, possible: Set<S>) -> Bool {
+  claim result == is_met(@goal, possible)
+
+  if @goal is :identify { possible.size == 1 } else { @targets.has_all(possible) }
+}
+
+// The claims are written in terms of these definitions.
+
+pub spec fn is_met<S: Key + Copy + Owned>(goal: Goal<S>, possible: Set<S>) -> Bool {
   claim if goal is :identify {
     result == any state in possible {
       every other in possible { other == state }
@@ -158,11 +179,9 @@ pub fn is_met<S: Key + Copy + Owned>(goal: Goal<S>, possible: Set<S>) -> Bool {
 
   match goal {
     :identify => possible.size == 1
-    :reach(targets) => possible.all(state => targets.has(state))
+    :reach(targets) => every state in possible { targets.has(state) }
   }
 }
-
-// The claims are written in terms of these definitions.
 
 pub spec fn is_sound<S: Key + Copy + Owned, C: Key + Copy + Owned, R: Key + Copy + Owned>(
   device: Device<S, C, R>,

@@ -78,3 +78,14 @@ test "a plan with a bad step is refused" {
   steps[position] = step
   expect not passes(door(), :identify, steps) and not passes(door(), :identify, [])
 }
+
+// Looking through the targets for each state would take far longer than a test may.
+test "a goal can have a great many targets" {
+  states = List.filled_by(300_000, number => "state {number}")
+  possible = Set.of(states)
+  expect Finish<Text>.of(:reach(states)).is_reached(possible)
+  expect checked(Device.new(door()), possible, :reach(states), [done(states)], true) is not none
+
+  endings = states.map(state => done([state]))
+  expect passes(door(), :reach(states + ["open", "shut"]), good_steps() + endings)
+}
