@@ -39,8 +39,6 @@ fn finishes_in_time(
 
     spec step = plan.steps[plans.position_for(plan, tracker.possible) else 0]
     prove step.possible.has_all(tracker.possible)
-    prove step.commands_left <= plan.max_commands() - sent
-    proof pigeonhole(tracker.possible.keys(), state => state, step.possible.keys())
     prove if step.action is :done { plans.is_met(plan.goal, tracker.possible) }
     prove if step.action.command() is some(command) { tracker.is_safe(command) }
     match tracker.advise(plan) {

@@ -65,10 +65,6 @@ fn state_after_gap(
 
   var state = start
   for change in changes {
-    invariant every states: Set<Int> {
-      if states.has(start) and confines(description, commands, states) { states.has(state) }
-    }
-
     if change is :moved(move) and not commands.has(move.command) { return none }
     state = try changed(description, state, change)
   }
@@ -121,6 +117,7 @@ fn keeps_the_true_state(
   var state = start
   if not description.states.has(state) { return true }
   for event in events {
+    // This is the law itself. What's returned below follows from it.
     invariant tracker.device.matches(description) and tracker.possible.has(state)
 
     next = state_after(description, state, event) else break
@@ -175,14 +172,9 @@ proof fn closed_confines(
   require device.matches(description), device.is_closed(states, commands)
   claim confines(description, commands, states)
 
-  prove every drift in description.drifts { device.can_follow(drift.from, commands, drift.to) } by {
-    prove device.drifts_from(drift.from).has(drift)
-  }
-
   prove every move in description.moves {
     if commands.has(move.command) { device.can_follow(move.from, commands, move.to) }
   } by {
     prove device.moves_from(move.from, move.command).has(move)
-    prove device.can_lead(move.from, move.command, device.names.replies, move.to)
   }
 }

@@ -90,6 +90,7 @@ proof fn trap_rules_out_plans<S: Key + Copy + Owned, C: Key + Copy + Owned, R: K
   }
 }
 
+// No step of a sound plan allows for all the states of a trapped node.
 proof fn no_step_is_trapped<S: Key + Copy + Owned, C: Key + Copy + Owned, R: Key + Copy + Owned>(
   device: Device<S, C, R>,
   replies: Replies,
@@ -110,8 +111,6 @@ proof fn no_step_is_trapped<S: Key + Copy + Owned, C: Key + Copy + Owned, R: Key
 
   step = way.steps[position]
   states = graph.nodes.key_at(node)
-  prove trap.has_no_way_out(graph, trapped, node)
-  prove plan.is_sound_step(device, way.goal, way.steps, step)
   if not has_all(marks_of(device.names.states, step.possible), states) { return }
   command = step.action.command() else {
     goal_carries_over(device, way.goal, replies, graph.problem, step.possible, states)
@@ -150,6 +149,8 @@ spec fn next_position<S: Key + Copy + Owned, C: Key + Copy + Owned, R: Key + Cop
   if step.action.next(device.names.replies.key_at(reply)) is some(next) { next } else { -1 }
 }
 
+// What's known of a step's states on the device is known of their numbers in the problem too.
+
 proof fn goal_carries_over<S: Key + Copy + Owned, C: Key + Copy + Owned, R: Key + Copy + Owned>(
   device: Device<S, C, R>,
   goal: Goal<S>,
@@ -162,15 +163,6 @@ proof fn goal_carries_over<S: Key + Copy + Owned, C: Key + Copy + Owned, R: Key 
     has_all(marks_of(device.names.states, possible), states)
   require plan.is_met(goal, possible)
   claim not posed.misses_goal(states)
-
-  prove every state in states {
-    state < device.names.states.size and possible.has(device.names.states.key_at(state))
-  }
-
-  prove every state in states { posed.is_target(state) }
-  prove if goal is :identify {
-    every state in states { state == states[0] }
-  }
 }
 
 proof fn safety_carries_over<S: Key + Copy + Owned, C: Key + Copy + Owned, R: Key + Copy + Owned>(
@@ -187,17 +179,6 @@ proof fn safety_carries_over<S: Key + Copy + Owned, C: Key + Copy + Owned, R: Ke
   require 0 <= command < device.names.commands.size,
     device.is_safe(possible, device.names.commands.key_at(command))
   claim posed.is_safe(states, command)
-
-  prove every state in states { not posed.moves_from(state, command).is_empty() } by {
-    prove is_faithful_state(device, device.names.states.key_at(state), replies, posed.states[state])
-    prove are_faithful(
-      device,
-      device.names.states.key_at(state),
-      device.names.commands.key_at(command),
-      replies,
-      posed.states[state].outcomes[command],
-    )
-  }
 }
 
 proof fn closure_carries_over<S: Key + Copy + Owned, C: Key + Copy + Owned, R: Key + Copy + Owned>(
@@ -209,15 +190,6 @@ proof fn closure_carries_over<S: Key + Copy + Owned, C: Key + Copy + Owned, R: K
 ) {
   require is_faithful(device, goal, replies, posed), device.is_closed(possible, [])
   claim posed.is_closed(marks_of(device.names.states, possible))
-
-  all = device.names.states
-  prove every from in 0..all.size {
-    every to in posed.drifts_from(from) {
-      to < all.size and device.can_follow(all.key_at(from), [], all.key_at(to))
-    }
-  } by {
-    prove is_faithful_state(device, all.key_at(from), replies, posed.states[from])
-  }
 }
 
 // If a step allows for the states that a branch leaves, a later one allows for those that it
@@ -243,7 +215,6 @@ proof fn branch_carries_over<S: Key + Copy + Owned, C: Key + Copy + Owned, R: Ke
     and has_all(marks_of(device.names.states, later.possible), to)
 
   step = way.steps[position]
-  all = device.names.states
   next = next_position(device, step, reply)
   prove every state in from {
     every outcome in posed.moves_from(state, command) { goes_on(device, way, step, outcome) }
@@ -255,10 +226,7 @@ proof fn branch_carries_over<S: Key + Copy + Owned, C: Key + Copy + Owned, R: Ke
     if posed.can_happen(from, command, outcome) { goes_on(device, way, step, outcome) }
   }
 
-  prove 0 <= next < way.steps.size and way.steps[next].commands_left < step.commands_left
-  prove plan.is_sound_step(device, way.goal, way.steps, way.steps[next])
   closure_carries_over(device, way.goal, replies, posed, way.steps[next].possible)
-  prove posed.allows_for(marks_of(all, way.steps[next].possible), from, command, reply)
 }
 
 // Whether the outcome leads to a step that's nearer the end, and that allows for its state.
@@ -293,12 +261,8 @@ proof fn outcomes_carry_over<S: Key + Copy + Owned, C: Key + Copy + Owned, R: Ke
   step = way.steps[position]
   state = device.names.states.key_at(from)
   sent = device.names.commands.key_at(command)
-  prove is_faithful_state(device, state, replies, posed.states[from])
   prove are_faithful(device, state, sent, replies, posed.states[from].outcomes[command])
-  prove plan.is_sound_step(device, way.goal, way.steps, step)
   prove every move in device.moves_from(state, sent) {
     plan.leads_on(way.steps, step, move.reply, move.to)
-  } by {
-    prove device.can_move(state, sent, move.reply, move.to)
   }
 }
