@@ -19,9 +19,12 @@ SPEC.md is silent on these, so each has the answer that seemed safest.
 3. If what I saw fits no possible state, I'm told so, and only then.
 4. A plan or a sequence that I'm given reaches its goal, whichever possible state the device is in.
 5. I'm only told "impossible" if no budget would find a way. Running out of budget is another answer.
+6. A search keeps to the budget that I give it, and only says that it ran out if it did.
+7. If I'm told which state the device is in, it really is in that one.
 
 ## Other rules
-- A description needs at least one state and one reply. Listing anything twice is harmless.
+- A description needs at least one state and one reply. Listing anything twice is harmless, except
+  that a search pays for each copy of a move or a drift.
 - A drift is silent. If a device announces a change by itself, the driver reports that with `:saw`.
 - A goal that names a state that isn't described fails, and an empty `:reach` is never met.
 - A goal that's already met is found with no commands, even on a budget of 0.

@@ -87,21 +87,48 @@ way, it uses what's left to look for a shorter one, and the plan's `is_shortest`
 ruled that out.
 
 ## What's proved
-These hold if the description and the reports are accurate.
+These hold if the description and the reports are accurate. The proofs are checked for Ints, and the
+code is the same for other types. They're about calls that return: nothing proves that a call ends,
+or that it doesn't panic.
+
+**Tracking**
+- A description is accepted just when it has a state and a reply, lists every name that it uses, and
+  has a move for each command wherever that isn't forbidden.
 - After a report, the possible set has every state that the device could be in, and no other.
-- A report fails only if it has an unknown name or fits no possible state, and then it always does.
+- A report fails just when it has an unknown name or fits no possible state, and says which.
+- While the device makes only its described moves and drifts, no run of true reports, of any of the
+  six kinds, fails or rules out its true state.
+- `state()` names a state just when no other is possible, so in such a run it's the true one.
 - `advise` never suggests a command that's forbidden in a possible state, and `is_safe` never allows
   one. `advise` says `:done` just when the goal is met.
-- If you follow a plan that was found for the current states, and each command gets a reply that
-  fits, you're never off the plan, and need at most `max_commands()`.
 
-The proofs are checked for Ints, and the code is the same for other types.
+**Following a way** that was found for the current states, if each command arrives once:
+- If you report each reply, and it fits, you're never off a plan, and need at most `max_commands()`.
+- The same holds of `sequence.plan` whichever replies are garbled or missed.
+- If you just send a sequence's `commands`, none is forbidden when it arrives, and the device ends
+  among `final_states()`, which meet the goal.
 
-**Checked on every call:** a plan or a sequence is only returned after a proved check that each of
-its commands is allowed in every state that's possible by then, and that every branch ends at the
-goal. If the search had a bug, the call would panic.
+**The budget**
+- A search gets just the budget that you gave, and the work that it counts never goes over that.
+- It counts each command that it tries in a state, and each move and drift that it follows. It may
+  go through one command's moves or drifts before it finds that it can't pay for them.
+- It only says `:exhausted` after some work didn't fit in what was left.
 
-**Only tested:** that `:impossible` and `is_shortest` are right, that a way is found given enough
-budget, and that a larger budget never gives a worse answer. Those are compared with an exhaustive
-model on random devices of up to six states. Keeping to the budget, and which descriptions are
-refused, are tested by examples.
+### Checked on every call
+The search's answer is only returned after a proved check. If the search had a bug, the call would
+panic, and not give a wrong answer.
+- `:found`: each command is allowed in every state that's possible by then, and every branch ends at
+  the goal.
+- `:impossible`: whichever safe commands are sent, the device can reply so that the goal is never
+  sure to be met. It's proved that there's then no plan of any length (for `find_sequence`, no
+  sequence), so no budget would find one.
+
+### Only tested
+- That the search passes those checks, that it gives an answer once the budget can pay for every set
+  of states that it could reach, and that it counts no more work than it does.
+- That `is_shortest` is right.
+- That a larger budget never gives a worse answer, on random devices of up to six states.
+
+The first two are compared with models on random devices of up to 16 states, and with known answers
+on larger searches, of up to 184,756 sets of states. That time and memory are in proportion to the
+budget is only measured, apart from two tests of cases where time once wasn't.
