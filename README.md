@@ -115,8 +115,8 @@ or that it doesn't panic.
 - It only says `:exhausted` after some work didn't fit in what was left.
 
 ### Checked on every call
-The search's answer is only returned after a proved check. If the search had a bug, the call would
-panic, and not give a wrong answer.
+These two verdicts are only returned after a proved check. If a bug in the search made one wrong, the
+call would panic.
 - `:found`: each command is allowed in every state that's possible by then, and every branch ends at
   the goal.
 - `:impossible`: whichever safe commands are sent, the device can reply so that the goal is never
