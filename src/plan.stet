@@ -7,6 +7,15 @@ pub type Goal<S> =
   // End with the device sure to be in one of these states.
   | reach(List<S>)
 
+Goal<S: Shown> is Shown {
+  fn text(self) -> Text {
+    match self {
+      :identify => "identify"
+      :reach(states) => "reach({states})"
+    }
+  }
+}
+
 pub data Step<S: Key + Copy + Owned, C: Key + Copy + Owned, R: Key + Copy + Owned> {
   // The states that the device could be in at this step.
   possible: Set<S>,

@@ -17,6 +17,19 @@ pub type Report<S, C, R> =
   // The device was seen to be in one of these states, as by a sensor or an operator.
   | saw(List<S>)
 
+Report<S: Shown, C: Shown, R: Shown> is Shown {
+  fn text(self) -> Text {
+    match self {
+      :replied(command, reply) => "replied({command}, {reply})"
+      :garbled(command, replies) => "garbled({command}, {replies})"
+      :delivered(command) => "delivered({command})"
+      :timed_out(command) => "timed_out({command})"
+      :gap(commands) => "gap({commands})"
+      :saw(states) => "saw({states})"
+    }
+  }
+}
+
 pub type ReportError<S, C, R> =
   | unknown(Unknown<S, C, R>)
   // The report fits none of these states, which were the possible ones before it.

@@ -58,3 +58,8 @@ test "another device's plan never leads to a command that this one forbids" {
   :found(plan) = fuse([]).find_plan(:identify) else panic("there's a plan")
   expect fuse([("live", "probe")]).advise(plan) == :off_plan
 }
+
+test "a goal prints as it's written" {
+  goals: List<Goal<State>> = [:identify, :reach([:idle, :armed])]
+  expect "{goals}" == "[identify, reach([idle, armed])]"
+}

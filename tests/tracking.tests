@@ -81,3 +81,16 @@ test "a copy of a tracker goes its own way" {
   second.forget()
   expect first.state() == :armed and second.possible == Tracker.new(laser()).possible
 }
+
+test "a report prints as it's written" {
+  (report, text): (Report<State, Command, Reply>, Text) = each(
+    (:replied(:arm, :ok), "replied(arm, ok)"),
+    (:garbled(:arm, [:ok, :busy]), "garbled(arm, [ok, busy])"),
+    (:delivered(:arm), "delivered(arm)"),
+    (:timed_out(:arm), "timed_out(arm)"),
+    (:gap([:arm, :stop]), "gap([arm, stop])"),
+    (:saw([:idle]), "saw([idle])"),
+  )
+
+  expect "{report}" == text
+}
