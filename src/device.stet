@@ -142,6 +142,14 @@ pub fn Device.spread(self, take start: Set<S>, commands: [C]) -> Set<S> {
   claim result.has_all(old start) and @is_closed(result, commands)
   claim @is_forced(old start, commands, result)
 
+  // Each command is followed from each state, so repeats would multiply the time.
+  distinct = Set.of(commands).keys()
+  prove every from: S {
+    every to: S {
+      @can_follow(from, distinct, to) == @can_follow(from, commands, to)
+    }
+  }
+
   // A Set keeps its order, so those from `done` on are still to be followed.
   var reached = start, done = 0
   while done < reached.size {
@@ -154,12 +162,12 @@ pub fn Device.spread(self, take start: Set<S>, commands: [C]) -> Set<S> {
     }
 
     state = copy reached.key_at(done)
-    if commands.any(command => @is_unpredictable(state, command)) {
+    if distinct.any(command => @is_unpredictable(state, command)) {
       prove every to: S { @can_follow(state, commands, to) == @names.states.has(to) }
       return reached.union(@names.states)
     }
 
-    reached.extend(@followers(state, commands))
+    reached.extend(@followers(state, distinct))
     done += 1
   }
 
