@@ -187,10 +187,16 @@ pub fn Tracker.find_sequence(
 // after a timeout, a gap or a failed report.
 pub fn Tracker.advise(self, plan: Plan<S, C, R>) -> Advice<C> {
   claim if result is :send(command) {
-    every state in @possible { not @device.forbids(state, command) }
+    @device.names.commands.has(command)
+      and every state in @possible { not @device.forbids(state, command) }
   }
 
   claim (result is :done) == plans.is_met(plan.goal, @possible)
+
+  // Whatever has been lost, a plan is only given up if none of its steps allows for these states.
+  claim if plans.is_sound(@device, plan) and result is not :done {
+    (result is :off_plan) == not any step in plan.steps { step.possible.has_all(@possible) }
+  }
 
   if plans.Finish.of(plan.goal).is_reached(@possible) { return :done }
   position = plans.position_for(plan, @possible) else return :off_plan

@@ -1,4 +1,4 @@
-import recovery { Goal, Tracker }
+import recovery { Description, Goal, Tracker }
 import ./devices { State, fuse, laser, laser_in }
 
 test "a plan identifies the state by branching on replies" {
@@ -57,6 +57,18 @@ test "a plan is dropped once a state is possible that it doesn't allow for" {
 test "another device's plan never leads to a command that this one forbids" {
   :found(plan) = fuse([]).find_plan(:identify) else panic("there's a plan")
   expect fuse([("live", "probe")]).advise(plan) == :off_plan
+}
+
+test "another device's plan never leads to a command that this one doesn't have" {
+  :found(plan) = fuse([]).find_plan(:identify) else panic("there's a plan")
+  sealed = Tracker.new(Description<Text, Text, Text> {
+    states: ["live", "dead"],
+    commands: [],
+    replies: ["nothing"],
+    moves: [],
+  })
+
+  expect sealed.advise(plan) == :off_plan
 }
 
 test "a goal prints as it's written" {
