@@ -88,8 +88,8 @@ ruled that out.
 
 ## What's proved
 These hold if the description and the reports are accurate. The proofs are checked for Ints, and the
-code is the same for other types. They're about calls that return: nothing proves that a call ends,
-or that it doesn't panic.
+code is the same for other types. `Tracker.new`, `report`, `forget`, `state`, `is_safe` and `advise`
+always end, and never panic. That isn't proved of a search, whose claims are about calls that return.
 
 **Tracking**
 - A description is accepted just when it has a state and a reply, lists every name that it uses, and
@@ -99,8 +99,9 @@ or that it doesn't panic.
 - While the device makes only its described moves and drifts, no run of true reports, of any of the
   six kinds, fails or rules out its true state.
 - `state()` names a state just when no other is possible, so in such a run it's the true one.
-- `advise` never suggests a command that's forbidden in a possible state, and `is_safe` never allows
-  one. `advise` says `:done` just when the goal is met.
+- `advise` never suggests a command that isn't described or that's forbidden in a possible state, and
+  `is_safe` never allows one. `advise` says `:done` just when the goal is met. Until then, with a
+  plan for this device, it says `:off_plan` just when no step allows for all the possible states.
 
 **Following a way** that was found for the current states, if each command arrives once:
 - If you report each reply, and it fits, you're never off a plan, and need at most `max_commands()`.

@@ -58,6 +58,8 @@ pub type Tracker<S: Key + Copy + Owned, C: Key + Copy + Owned, R: Key + Copy + O
 // Starts with every state possible.
 pub fn Tracker.new(described: Description<S, C, R>) -> Tracker<S, C, R>
     fails DescriptionError<S, C, R> {
+  claim never panics
+  claim terminates
   claim succeeds == (described.lists_its_names() and described.is_complete())
   claim if succeeds { result.device.matches(described) }
   claim if succeeds {
@@ -73,6 +75,9 @@ pub fn Tracker.new(described: Description<S, C, R>) -> Tracker<S, C, R>
 // If this fails, every state becomes possible. The description or some report was wrong, and the
 // device may have moved meanwhile, so the old states can't be trusted to keep a command safe.
 pub fn Tracker.report(edit self, report: Report<S, C, R>) fails ReportError<S, C, R> {
+  claim never panics
+  claim terminates
+
   // No state that the device could be in is ruled out, and no other is kept.
   claim if succeeds { reports.covers(@device, old @possible, report, @possible) }
   claim every other: Set<S> {
@@ -107,6 +112,8 @@ pub fn Tracker.report(edit self, report: Report<S, C, R>) fails ReportError<S, C
 
 // Makes every state possible again, as after a power cut or a repair.
 pub fn Tracker.forget(edit self) {
+  claim never panics
+  claim terminates
   claim identical(@possible, @device.names.states) and identical(@device, old @device)
 
   @possible = @device.names.states
@@ -114,6 +121,8 @@ pub fn Tracker.forget(edit self) {
 
 // The device's state, if only one is possible.
 pub fn Tracker.state(self) -> S? {
+  claim never panics
+  claim terminates
   claim every state: S {
     (result == state) == (@possible.has(state) and every other in @possible { other == state })
   }
@@ -123,6 +132,8 @@ pub fn Tracker.state(self) -> S? {
 
 // Whether the command is one of the device's, and is allowed in every state that's possible.
 pub fn Tracker.is_safe(self, command: C) -> Bool {
+  claim never panics
+  claim terminates
   claim result
     == (@device.names.commands.has(command)
       and every state in @possible { not @device.forbids(state, command) })
@@ -186,6 +197,8 @@ pub fn Tracker.find_sequence(
 // This goes by the states that are possible now, and not by what was sent before, so it stays safe
 // after a timeout, a gap or a failed report.
 pub fn Tracker.advise(self, plan: Plan<S, C, R>) -> Advice<C> {
+  claim never panics
+  claim terminates
   claim if result is :send(command) {
     @device.names.commands.has(command)
       and every state in @possible { not @device.forbids(state, command) }

@@ -150,9 +150,13 @@ pub fn Device.spread(self, take start: Set<S>, commands: [C]) -> Set<S> {
     }
   }
 
+  spec candidates = start.keys() + @names.states.keys()
+
   // A Set keeps its order, so those from `done` on are still to be followed.
   var reached = start, done = 0
   while done < reached.size {
+    decreases candidates.size - done
+    invariant every state in reached { candidates.has(state) }
     invariant 0 <= done <= reached.size and reached.has_all(old start)
     invariant @is_forced(old start, commands, reached)
     invariant every at in 0..done {
@@ -161,6 +165,7 @@ pub fn Device.spread(self, take start: Set<S>, commands: [C]) -> Set<S> {
       }
     }
 
+    proof pigeonhole(reached.keys(), state => state, candidates)
     state = copy reached.key_at(done)
     if distinct.any(command => @is_unpredictable(state, command)) {
       prove every to: S { @can_follow(state, commands, to) == @names.states.has(to) }
