@@ -128,7 +128,9 @@ call would panic.
 - That the search passes those checks, that it gives an answer once the budget can pay for every set
   of states that it could reach, and that it counts no more work than it does.
 - That `is_shortest` is right.
-- That a larger budget never gives a worse answer, on random devices of up to six states.
+- That a larger budget never gives a worse answer, and that the same possible states always give the
+  same one, on random devices of up to six states.
+- That a search stops soon after it has ruled out a shorter way.
 
 The first two are compared with models on random devices of up to 16 states, and with known answers
 on larger searches, of up to 184,756 sets of states. That time and memory are in proportion to the

@@ -135,6 +135,18 @@ test "whatever the budget, a search's answer is true, and more never makes it wo
   }
 }
 
+test "a search goes by which states are possible, and not by how they came to be" (seed: u32) {
+  var rng = random.new(seed)
+  case = random_case(edit rng)
+  var moved = case.tracker(), seen = Tracker.new(case.machine)
+  moved.report(:timed_out(one_of(edit rng, case.machine.commands)))
+  seen.report(:saw(moved.possible.keys().sorted()))
+  for budget in 0..100 {
+    expect moved.find_plan(case.goal, budget) == seen.find_plan(case.goal, budget)
+    expect moved.find_sequence(case.goal, budget) == seen.find_sequence(case.goal, budget)
+  }
+}
+
 test "the two models agree" (seed: u32) {
   var rng = random.new(seed)
   case = random_case(edit rng)
