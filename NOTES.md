@@ -11,7 +11,9 @@ SPEC.md is silent on these, so each has the answer that seemed safest.
   may lose everything, so a plan supposes that its own commands arrive. If one times out, the driver
   reports that, and the tracker says whether the plan still applies.
 - **Can a command arrive late?** It's taken to arrive before whatever is reported next, or never. A
-  link that reorders commands has to report them together, as a gap.
+  link that reorders commands has to keep reporting a gap while one may be on its way, or the true
+  state can be lost. Instead, the tracker could remember such commands until it's told that they're
+  gone. Either way, a late command may arrive in a state that forbids it.
 
 ## Rules that must always hold
 1. If my description and reports are accurate, the device's true state is in the possible set.

@@ -51,7 +51,9 @@ States, commands and replies are your own variants, Texts or anything else that 
 A tracker starts with every state possible. `possible` is the set, `state()` is its member if it has
 only one, and `is_safe(command)` says whether a command is allowed in all of them. Report events in
 the order that they happened. A command that timed out is taken to arrive before the next event or
-never, so if your link can reorder commands, report them together as a gap.
+never, so if your link can reorder commands, report them together as a gap. A gap only lasts until
+the next report. For as long as a command may still arrive, follow each report with
+`:gap([command])`, and list it in any other gap too.
 
 | `report(…)` | Means |
 |-|-|

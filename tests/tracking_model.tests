@@ -78,3 +78,17 @@ test "true reports never fail, and never rule out the true state" (seed: u32) {
     expect tracker.possible.has(device.state)
   }
 }
+
+test "a command that may arrive late is covered by a gap after each report" (seed: u32) {
+  var rng = random.new(seed)
+  machine = model.random_machine(edit rng)
+  var tracker = Tracker.new(machine)
+  var device = Simulated { machine, state: one_of(edit rng, machine.states) }
+  late = one_of(edit rng, machine.commands)
+  for _ in 0..30 {
+    tracker.report(true_report(edit rng, edit device))
+    tracker.report(:gap([late]))
+    if rng.below(3) == 0 { _ = device.receive(edit rng, late) }
+    expect tracker.possible.has(device.state)
+  }
+}
