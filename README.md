@@ -82,16 +82,20 @@ A search returns `:found`, `:impossible` or `:exhausted`. `:impossible` means th
 sure to work in a bounded number of commands, so "retry until it works" doesn't count, and nor does
 ending in a state that may drift out of the goal. `:exhausted` means that a larger budget may help.
 
-The budget counts units of work: trying a command in one state, or following one move or drift. The
-default is a million, which took up to about 0.2 s and 100 MB, and found ways for random devices of
-1,000 states (bench/main.stet). Each search also reads the whole description once. Once it has a
-way, it uses what's left to look for a shorter one, and the plan's `is_shortest` says whether it
-ruled that out.
+The budget counts units of work: trying a command in one state, or following one move or drift. Once
+a search has a way, it uses what's left to look for a shorter one, and the plan's `is_shortest` says
+whether it ruled that out. A sequence is only compared with other sequences.
+
+The default budget is a million. On random devices it took up to about 0.2 s, and found ways for
+those of 1,000 states (bench/main.stet), but a hard device of 30 states can exhaust it. A plan of
+500,000 steps took 0.5 s and 400 MB. Each step has a copy of its states, so long names take more.
+Outside the budget, each search reads the whole description once, and each `advise` the whole plan.
 
 ## What's proved
 These hold if the description and the reports are accurate. The proofs are checked for Ints, and the
 code is the same for other types. `Tracker.new`, `report`, `forget`, `state`, `is_safe` and `advise`
-always end, and never panic. That isn't proved of a search, whose claims are about calls that return.
+always end, and never panic. That isn't proved of a search, so what's said of one is about calls
+that return.
 
 **Tracking**
 - A description is accepted just when it has a state and a reply, lists every name that it uses, and
@@ -101,9 +105,9 @@ always end, and never panic. That isn't proved of a search, whose claims are abo
 - While the device makes only its described moves and drifts, no run of true reports, of any of the
   six kinds, fails or rules out its true state.
 - `state()` names a state just when no other is possible, so in such a run it's the true one.
-- `advise` never suggests a command that isn't described or that's forbidden in a possible state, and
-  `is_safe` never allows one. `advise` says `:done` just when the goal is met. Until then, with a
-  plan for this device, it says `:off_plan` just when no step allows for all the possible states.
+- `advise` never suggests a command that isn't described or that's forbidden in a possible state,
+  and `is_safe` never allows one. `advise` says `:done` just when the goal is met. Until then, with
+  a plan for this device, it says `:off_plan` just when no step allows for all the possible states.
 
 **Following a way** that was found for the current states, if each command arrives once:
 - If you report each reply, and it fits, you're never off a plan, and need at most `max_commands()`.

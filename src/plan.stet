@@ -36,7 +36,8 @@ pub type Action<C, R: Key> =
 pub type Plan<S: Key + Copy + Owned, C: Key + Copy + Owned, R: Key + Copy + Owned> {
   pub readonly goal: Goal<S>,
   pub readonly steps: List<Step<S, C, R>>,
-  // Whether the search showed that no plan has a shorter longest branch.
+  // Whether the search showed that no plan has a shorter longest branch. For a sequence's plan, it
+  // only says that no sequence is shorter.
   pub readonly is_shortest: Bool,
 } where not steps.is_empty()
 
