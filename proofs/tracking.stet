@@ -174,7 +174,5 @@ proof fn closed_confines(
 
   prove every move in description.moves {
     if commands.has(move.command) { device.can_follow(move.from, commands, move.to) }
-  } by {
-    prove device.moves_from(move.from, move.command).has(move)
   }
 }
