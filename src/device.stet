@@ -150,6 +150,7 @@ pub fn Device.spread(self, take start: Set<S>, commands: [C]) -> Set<S> {
     }
   }
 
+  // The loop ends because it can only reach these, and follows each of them once.
   spec candidates = start.keys() + @names.states.keys()
 
   // A Set keeps its order, so those from `done` on are still to be followed.
