@@ -8,6 +8,7 @@ import ./src/description
 import ./src/device { Device }
 import ./src/plan as plans
 import ./src/planner
+import ./src/promises { Promises }
 import ./src/reports
 import ./src/search/graph { Graph }
 import ./src/sequence as sequences
@@ -17,6 +18,8 @@ pub type DescriptionError<S, C, R> = description.DescriptionError<S, C, R>
 pub type Drift<S> = description.Drift<S>
 pub type Move<S, C, R> = description.Move<S, C, R>
 pub type Unknown<S, C, R> = description.Unknown<S, C, R>
+
+pub type PromiseError<S, C, R> = promises.PromiseError<S, C, R>
 
 pub type Report<S, C, R> = reports.Report<S, C, R>
 pub type ReportError<S, C, R> = reports.ReportError<S, C, R>
@@ -49,6 +52,7 @@ pub const default_budget = 1_000_000
 // What's known about one device. Copies of a tracker share its description, so they're cheap.
 pub type Tracker<S: Key + Copy + Owned, C: Key + Copy + Owned, R: Key + Copy + Owned> {
   device: Frozen<Device<S, C, R>>,
+  promises: Frozen<Promises<S, C, R>>,
   pub readonly possible: Set<S>,
 }
   // Some state is always possible, and the device can't drift out of those that are.
@@ -67,7 +71,37 @@ pub fn Tracker.new(described: Description<S, C, R>) -> Tracker<S, C, R>
   }
 
   device = Device.new(described)
-  Tracker { possible: device.names.states, device: Frozen.of(device) }
+  Tracker {
+    possible: device.names.states,
+    device: Frozen.of(device),
+    promises: Frozen.of(Promises<S, C, R>.nothing()),
+  }
+}
+
+// Like `new`, for a device that makes promises. It never stays in a `passing` state for good, and
+// makes each of the `setbacks` only finitely often while its command is sent again and again.
+pub fn Tracker.with_promises(
+  described: Description<S, C, R>,
+  passing: [S] = [],
+  setbacks: [Move<S, C, R>] = [],
+) -> Tracker<S, C, R> fails DescriptionError<S, C, R> | PromiseError<S, C, R> {
+  claim never panics
+  claim terminates
+  claim succeeds
+    == (described.lists_its_names()
+      and described.is_complete()
+      and promises.can_be_kept(described, passing, setbacks))
+  claim if succeeds {
+    result.device.matches(described) and result.promises.matches(passing, setbacks)
+  }
+
+  claim if succeeds {
+    every state: S { result.possible.has(state) == described.states.has(state) }
+  }
+
+  var tracker = Tracker.new(described)
+  tracker.promises = Frozen.of(Promises.new(described, passing, setbacks))
+  tracker
 }
 
 // Takes in what was sent and seen. Reports have to come in the order in which things happened.
