@@ -48,18 +48,27 @@ Plan<S: Key + Copy + Owned + Shown, C: Key + Copy + Owned + Shown, R: Key + Copy
   fn text(self) -> Text {
     var lines = List<Text>()
     for position, step in @steps {
-      action = match step.action {
-        :done => "done"
-        :send(command, next) => "send {command}; any reply -> {next}"
-        :branch(command, next) =>
-          "send {command}; {next.map((reply, to) => "{reply} -> {to}").join(", ")}"
-      }
-
-      lines.push("{position}. in {step.possible.map(state => "{state}").join(" or ")}: {action}")
+      lines.push(step_line(position, step.possible, "send", step.action))
     }
 
     lines.join("\n")
   }
+}
+
+pub fn step_line<S: Key + Shown, C: Shown, R: Key + Shown>(
+  position: Int,
+  possible: Set<S>,
+  verb: Str,
+  action: Action<C, R>,
+) -> Text {
+  what = match action {
+    :done => "done"
+    :send(command, next) => "{verb} {command}; any reply -> {next}"
+    :branch(command, next) =>
+      "{verb} {command}; {next.map((reply, to) => "{reply} -> {to}").join(", ")}"
+  }
+
+  "{position}. in {possible.map(state => "{state}").join(" or ")}: {what}"
 }
 
 // Of the steps that allow for all these states, the one that's nearest the end.
@@ -157,7 +166,7 @@ pub fn Action.next(self, reply: R) -> Size? {
 }
 
 // A goal, with its targets in a Set so that a long list of them is only read once.
-pub type Finish<S: Key + Copy + Owned> { goal: Goal<S>, targets: Set<S> }
+pub type Finish<S: Key + Copy + Owned> { pub readonly goal: Goal<S>, targets: Set<S> }
   claim if @goal is :reach(states) {
     every state: S { @targets.has(state) == states.has(state) }
   }
