@@ -154,7 +154,7 @@ fn Graph.node_for(edit self, states: [u32]) -> Int {
   @nodes.position_or_insert(states, Node { is_goal: @problem.is_goal(states) })
 }
 
-fn Graph.spend(edit self, work: Int) fails OutOfBudget {
+pub fn Graph.spend(edit self, work: Int) fails OutOfBudget {
   require work >= 0
   claim fails == (old @work + work > @budget)
   claim @work == old @work + if succeeds { work } else { 0 }

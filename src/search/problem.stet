@@ -13,6 +13,10 @@ pub data NumberedState {
 // The goal is a set with only targets in it, and with only one state if `must_identify` is true.
 pub data Problem { states: List<NumberedState>, command_count: Size, must_identify: Bool }
 
+// Only a search that allows repeats is given these.
+pub data NumberedPromises { passing: Set<u32> = Set(), setbacks: Set<Setback> = Set() }
+pub data Setback { from: u32, command: Int, outcome: Outcome }
+
 pub fn Problem.is_goal(self, states: [u32]) -> Bool {
   claim result == not @misses_goal(states)
 
