@@ -64,6 +64,13 @@ pub fn Graph.node(self, node: Int) -> read Node { @nodes.value_at(node) }
 
 pub fn Graph.states(self, node: Int) -> [u32] { @nodes.key_at(node) }
 
+// The node's choice for this command, if it has been expanded and the command is safe there.
+pub fn Graph.choice_for(self, node: Int, command: Int) -> Int? {
+  own = try @node(node).choices
+  choice = try own.get(own.partition_point(other => @choices[other].command < command))
+  if @choices[choice].command == command { choice } else { none }
+}
+
 // Returns a node's choices, and works them out if that's still to do. After a failure the graph
 // can still be read, and every choice that it has is complete.
 pub fn Graph.expand(edit self, node: Int) -> List<Int> fails OutOfBudget {
