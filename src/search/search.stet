@@ -14,40 +14,60 @@ pub fn solve(edit graph: Graph) -> Verdict {
   claim graph.extends(old graph)
   claim if result is :exhausted { Graph.spend failed OutOfBudget }
 
-  var sweep = Sweep.new(), has_run_out = false
+  var explorer = Explorer.new(), has_run_out = false
 
   // What was explored before the budget ran out may be enough, so it's judged like any other graph.
-  explore(edit graph, edit sweep) catch OutOfBudget {} { has_run_out = true }
+  explorer.explore(edit graph) catch OutOfBudget {} { has_run_out = true }
   routes = graph.routes()
   route = routes[root] else {
     return if has_run_out { :exhausted } else { :impossible(routes.map(other => other is none)) }
   }
 
-  :found(Solution { is_shortest: sweep.rules_out_less_than(route.length), routes })
+  :found(Solution { is_shortest: explorer.sweep.rules_out_less_than(route.length), routes })
 }
 
-// Goes on until the graph is known to have a shortest route, or there's nothing left to explore.
+// Looks for a shortest route, a turn at a time.
 //
 // The sweep and the dive share the work evenly until there's a route, so that neither can starve
 // the other. Their turns don't depend on the budget, so a larger one never gives a worse answer.
-fn explore(edit graph: Graph, edit sweep: Sweep) fails OutOfBudget {
-  var dive = Dive.new(), dive_work = 0, best: Size? = none, next_look = 0
-  while not sweep.has_seen_all() {
-    // Looking for routes reads the whole graph, so it waits until the work has doubled.
-    if graph.work >= next_look or (best is none and dive.has_found_route()) {
-      best = graph.routes()[root]?.length
-      next_look = 2 * graph.work + 1
-    }
+type Explorer {
+  sweep: Sweep,
+  dive: Dive,
+  // The work of all the turns, and that of the dive's.
+  work: Int = 0,
+  dive_work: Int = 0,
+  best: Size? = none,
+  next_look: Int = 0,
+}
 
-    if best is some(length) and sweep.rules_out_less_than(length) { return }
-    if best is none and not dive.is_over() and 2 * dive_work <= graph.work {
-      before = graph.work
-      dive.step(edit graph)
-      dive_work += graph.work - before
-    } else {
-      sweep.step(edit graph)
-    }
+fn Explorer.new() -> Explorer { Explorer { sweep: Sweep.new(), dive: Dive.new() } }
+
+fn Explorer.explore(edit self, edit graph: Graph) fails OutOfBudget {
+  while not @is_over() { @take_turn(edit graph) }
+}
+
+// Whether the graph is known to have a shortest route, or there's nothing left to explore.
+fn Explorer.is_over(self) -> Bool {
+  @sweep.has_seen_all() or (@best is some(length) and @sweep.rules_out_less_than(length))
+}
+
+fn Explorer.take_turn(edit self, edit graph: Graph) fails OutOfBudget {
+  claim graph.extends(old graph)
+
+  before = graph.work
+
+  // Looking for routes reads the whole graph, so it waits until the work has doubled.
+  if @work >= @next_look or (@best is none and @dive.has_found_route()) {
+    @best = graph.routes()[root]?.length
+    @next_look = 2 * @work + 1
+  } else if @best is none and not @dive.is_over() and 2 * @dive_work <= @work {
+    @dive.step(edit graph)
+    @dive_work += graph.work - before
+  } else {
+    @sweep.step(edit graph)
   }
+
+  @work += graph.work - before
 }
 
 // A breadth-first walk from the root. It keeps each node that's waiting beside its distance.
