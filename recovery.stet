@@ -10,6 +10,7 @@ import ./src/plan as plans
 import ./src/planner
 import ./src/promises { Promises }
 import ./src/reports
+import ./src/retry_plan as retry_plans
 import ./src/search/graph { Graph }
 import ./src/sequence as sequences
 
@@ -30,6 +31,12 @@ pub type Goal<S> = plans.Goal<S>
 pub type Plan<S: Key + Copy + Owned, C: Key + Copy + Owned, R: Key + Copy + Owned> =
   plans.Plan<S, C, R>
 
+pub type RetryPlan<S: Key + Copy + Owned, C: Key + Copy + Owned, R: Key + Copy + Owned> =
+  retry_plans.RetryPlan<S, C, R>
+
+pub type RetryStep<S: Key + Copy + Owned, C: Key + Copy + Owned, R: Key + Copy + Owned> =
+  retry_plans.RetryStep<S, C, R>
+
 pub type Search<T> = planner.Search<T>
 
 pub type Sequence<S: Key + Copy + Owned, C: Key + Copy + Owned, R: Key + Copy + Owned> =
@@ -43,6 +50,14 @@ pub type Advice<C> =
   // The plan's goal is met in every possible state.
   | done
   // The plan doesn't allow for all the states that are possible now, so search for another.
+  | off_plan
+
+pub type RetryAdvice<C> =
+  | send(C)
+  // Send this too. It belongs to a repeat, so pause between tries, and give up if it takes too
+  // long.
+  | repeat(C)
+  | done
   | off_plan
 
 // A budget counts units of work. A unit is trying a command in one state, or following one move or
@@ -226,6 +241,24 @@ pub fn Tracker.find_sequence(
   }
 }
 
+// Like `find_plan`, but the plan may send one command again and again, if the device's promises
+// make that sure to end. It only does so if no plan without repeats is found.
+pub fn Tracker.find_retry_plan(
+  self,
+  goal: Goal<S>,
+  budget: Size = default_budget,
+) -> Search<RetryPlan<S, C, R>> fails Unknown<S, C, R> {
+  claim succeeds == @knows(goal)
+  claim if succeeds and result is :found(plan) { @can_use_retry(plan) and plan.goal == goal }
+
+  // There's one search, which gets just this budget, and is only exhausted if it's refused more.
+  claim before Graph.new(_, _, given) { given == budget and not Graph.new called }
+  claim if succeeds and result is :exhausted { Graph.spend failed _ }
+
+  @check_goal(goal)
+  planner.find_with_repeats(@device, @promises, @possible, goal, budget)
+}
+
 // What to do now to follow a plan. Send the command, report what came of it, and ask again.
 //
 // This goes by the states that are possible now, and not by what was sent before, so it stays safe
@@ -253,6 +286,29 @@ pub fn Tracker.advise(self, plan: Plan<S, C, R>) -> Advice<C> {
   if @is_safe(command) { :send(command) } else { :off_plan }
 }
 
+// Like `advise`, for a plan that may repeat.
+pub fn Tracker.advise_retry(self, plan: RetryPlan<S, C, R>) -> RetryAdvice<C> {
+  claim never panics
+  claim terminates
+  claim if result is :send(command) | :repeat(command) {
+    @device.names.commands.has(command)
+      and every state in @possible { not @device.forbids(state, command) }
+  }
+
+  claim (result is :done) == plans.is_met(plan.goal, @possible)
+  claim if retry_plans.is_sound(@device, @promises, plan) and result is not :done {
+    (result is :off_plan) == not any step in plan.steps { step.possible.has_all(@possible) }
+  }
+
+  if plans.Finish.of(plan.goal).is_reached(@possible) { return :done }
+  position = retry_plans.position_for(plan, @possible) else return :off_plan
+  command = plan.steps[position].action.command() else return :off_plan
+
+  // The plan may have been made for another device.
+  if not @is_safe(command) { return :off_plan }
+  if plan.steps[position].is_repeat { :repeat(command) } else { :send(command) }
+}
+
 fn Tracker.check_goal(self, goal: Goal<S>) fails Unknown<S, C, R> {
   if goal is :reach(states) and @device.names.first_unknown(states, [], []) is some(name) {
     fail name
@@ -268,4 +324,9 @@ pub spec fn Tracker.knows(self, goal: Goal<S>) -> Bool {
 // Whether the plan starts from every possible state, and safely reaches its goal on this device.
 pub spec fn Tracker.can_use(self, plan: Plan<S, C, R>) -> Bool {
   plan.steps[0].possible.has_all(@possible) and plans.is_sound(@device, plan)
+}
+
+// The same for a plan that may repeat, if the device keeps its promises.
+pub spec fn Tracker.can_use_retry(self, plan: RetryPlan<S, C, R>) -> Bool {
+  plan.steps[0].possible.has_all(@possible) and retry_plans.is_sound(@device, @promises, plan)
 }

@@ -1,11 +1,14 @@
 // Numbers a device for the search, and turns what that finds into a checked answer.
 
-part proofs/impossible
+part proofs/impossible, retry_planner
 
 import ./device { Device }
 import ./plan { Action, Goal, Plan, Step }
+import ./promises { Promises }
+import ./retry_plan { RetryPlan, RetryStep }
 import ./search/graph { Branch, Graph, Route, is_real, root }
-import ./search/problem { NumberedState, Outcome, Problem, has, has_all }
+import ./search/problem { NumberedPromises, NumberedState, Outcome, Problem, Setback, has, has_all }
+import ./search/repeats { Stages }
 import ./search/search
 import ./search/trap
 
@@ -46,7 +49,8 @@ pub fn find<S: Key + Copy + Owned, C: Key + Copy + Owned, R: Key + Copy + Owned>
     }
     :exhausted => :exhausted
     :found(solution) => {
-      steps = steps_of(device, graph, solution.routes, replies)
+      nodes = nodes_on_route(graph, solution.routes)
+      steps = steps_of(device, graph, solution.routes, nodes, replies)
       :found(
         plan.checked(device, start, goal, steps, solution.is_shortest)
           else panic("the search found a plan that fails its check")
@@ -113,10 +117,10 @@ fn steps_of<S: Key + Copy + Owned, C: Key + Copy + Owned, R: Key + Copy + Owned>
   device: Device<S, C, R>,
   graph: Graph,
   routes: [Route?],
+  nodes: Set<Int>,
   replies: Replies,
 ) -> List<Step<S, C, R>> {
   names = device.names
-  nodes = nodes_on_route(graph, routes)
   nodes.map(node => {
     route = route_from(routes, node)
     possible = Set.of(graph.states(node).map(state => copy names.states.key_at(state)))

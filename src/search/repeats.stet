@@ -15,6 +15,8 @@ pub data Stages {
   heights: Map<Int, List<Size>> = Map(),
 }
 
+pub fn Stages.has_route(self) -> Bool { @routes[root] is not none }
+
 // Goes on until the root has a route, or no other node can be given one.
 pub fn solve(edit graph: Graph, promises: NumberedPromises) -> Stages fails OutOfBudget {
   claim graph.extends(old graph)
@@ -29,7 +31,7 @@ pub fn solve(edit graph: Graph, promises: NumberedPromises) -> Stages fails OutO
   }
 
   solver.pass_back(edit graph)
-  while not solver.is_solved(root) and not solver.helped.is_empty() {
+  while not solver.stages.has_route() and not solver.helped.is_empty() {
     walk = follow(edit graph, solver.stages.routes, replace(edit solver.helped, []))
     for group in walk.groups() { solver.try_repeat(edit graph, promises, group) }
   }
@@ -81,7 +83,7 @@ fn Solver.try_repeat(edit self, edit graph: Graph, promises: NumberedPromises, g
     fails OutOfBudget {
   claim graph.extends(old graph)
 
-  if @is_solved(root) or not is_cornered(graph, @stages.routes, group) { return }
+  if @stages.has_route() or not is_cornered(graph, @stages.routes, group) { return }
   :sure(heights) = ending.of(edit graph, promises, group) else return
   for node, own in heights { @stages.heights[node] = own }
   @last_stage += 1

@@ -1,6 +1,8 @@
 // Decides which nodes to explore, when to stop, and what the explored graph shows.
 import ./dive { Dive }
 import ./graph { Graph, OutOfBudget, Route, root }
+import ./problem { NumberedPromises }
+import ./repeats { Stages }
 
 pub data Solution { routes: List<Route?>, is_shortest: Bool }
 
@@ -24,6 +26,49 @@ pub fn solve(edit graph: Graph) -> Verdict {
   }
 
   :found(Solution { is_shortest: explorer.sweep.rules_out_less_than(route.length), routes })
+}
+
+pub data RetrySolution { stages: Stages, is_shortest: Bool }
+
+pub type RetryVerdict = found(RetrySolution) | impossible | exhausted
+
+// Explores just as `solve` does, and looks for a route with repeats on the way. That's only the
+// answer if there's none without, so the exploring goes on after it's found.
+pub fn solve_with_repeats(edit graph: Graph, promises: NumberedPromises) -> RetryVerdict {
+  claim graph.extends(old graph)
+  claim if result is :exhausted { Graph.spend failed OutOfBudget }
+
+  var explorer = Explorer.new(), latest: Stages? = none, has_run_out = false
+  explore_with_repeats(edit graph, promises, edit explorer, edit latest) catch OutOfBudget {} {
+    has_run_out = true
+  }
+
+  routes = graph.routes()
+  if routes[root] is some(route) {
+    is_shortest = explorer.sweep.rules_out_less_than(route.length)
+    return :found(RetrySolution { stages: Stages { routes }, is_shortest })
+  }
+
+  if latest is some(stages) and stages.has_route() {
+    return :found(RetrySolution { stages, is_shortest: false })
+  }
+
+  if has_run_out { :exhausted } else { :impossible }
+}
+
+// Each look for repeats starts afresh, so it waits until the exploring has doubled or is over.
+fn explore_with_repeats(
+  edit graph: Graph,
+  promises: NumberedPromises,
+  edit explorer: Explorer,
+  edit latest: Stages?,
+) fails OutOfBudget {
+  while not explorer.is_over() {
+    next_look = 2 * explorer.work + 1
+    while not explorer.is_over() and explorer.work < next_look { explorer.take_turn(edit graph) }
+    if latest is some(stages) and stages.has_route() { continue }
+    if graph.routes()[root] is none { latest = repeats.solve(edit graph, promises) }
+  }
 }
 
 // Looks for a shortest route, a turn at a time.

@@ -1,0 +1,67 @@
+// The same for a search that allows repeats, which needs the device's promises too.
+part of planner
+
+pub fn find_with_repeats<S: Key + Copy + Owned, C: Key + Copy + Owned, R: Key + Copy + Owned>(
+  device: Device<S, C, R>,
+  promises: Promises<S, C, R>,
+  start: Set<S>,
+  goal: Goal<S>,
+  budget: Size,
+) -> Search<RetryPlan<S, C, R>> {
+  require device.names.states.has_all(start)
+  claim if result is :found(found) {
+    found.goal == goal
+      and found.steps[0].possible.has_all(start)
+      and retry_plan.is_sound(device, promises, found)
+  }
+
+  numbered_start = start.map(state => u32(number_of(device.names.states, state)))
+  var graph = Graph.new(numbered(device, goal, :used), numbered_start, budget)
+  match search.solve_with_repeats(edit graph, numbered_promises(device, promises)) {
+    :impossible => :impossible
+    :exhausted => :exhausted
+    :found(solution) => {
+      steps = retry_steps_of(device, graph, solution.stages)
+      :found(
+        retry_plan.checked(device, promises, start, goal, steps, solution.is_shortest)
+          else panic("the search found a plan that fails its check")
+      )
+    }
+  }
+}
+
+fn numbered_promises<S: Key + Copy + Owned, C: Key + Copy + Owned, R: Key + Copy + Owned>(
+  device: Device<S, C, R>,
+  promises: Promises<S, C, R>,
+) -> NumberedPromises {
+  names = device.names
+  setbacks = promises.setbacks.map(move => Setback {
+    from: u32(number_of(names.states, move.from)),
+    command: number_of(names.commands, move.command),
+    outcome: Outcome {
+      reply: number_of(names.replies, move.reply),
+      to: u32(number_of(names.states, move.to)),
+    },
+  })
+
+  passing = promises.passing.map(state => u32(number_of(names.states, state)))
+  NumberedPromises { passing: Set.of(passing), setbacks: Set.of(setbacks) }
+}
+
+fn retry_steps_of<S: Key + Copy + Owned, C: Key + Copy + Owned, R: Key + Copy + Owned>(
+  device: Device<S, C, R>,
+  graph: Graph,
+  stages: Stages,
+) -> List<RetryStep<S, C, R>> {
+  nodes = nodes_on_route(graph, stages.routes)
+  var steps = List<RetryStep<S, C, R>>()
+  for step in take steps_of(device, graph, stages.routes, nodes, :used) {
+    Step { possible, commands_left: stage, action } = take step
+    node = nodes.key_at(steps.size)
+    var heights = Map<S, Size>()
+    for at, height in stages.heights.get(node) else [] { heights[possible.key_at(at)] = height }
+    steps.push(RetryStep { possible, action, is_repeat: stages.heights.has(node), stage, heights })
+  }
+
+  steps
+}
