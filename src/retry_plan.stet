@@ -134,8 +134,8 @@ fn check_step<S: Key + Copy + Owned, C: Key + Copy + Owned, R: Key + Copy + Owne
 
   command = step.action.command() else return finish.is_reached(step.possible)
   device.is_safe(step.possible, command) and step.possible.all(from => {
-    device.moves_from(from, command)
-      .all(move => leads_on(device, promises, steps, step, from, move))
+    moves = device.moves_from(from, command)
+    not moves.is_empty() and moves.all(move => leads_on(device, promises, steps, step, from, move))
   })
 }
 
@@ -199,6 +199,7 @@ pub spec fn is_sound_step<S: Key + Copy + Owned, C: Key + Copy + Owned, R: Key +
   command = step.action.command() else return is_met(goal, step.possible)
   device.is_safe(step.possible, command) and every from in step.possible {
     (every drift in device.drifts_from(from) { step.height(drift.to) <= step.height(from) })
+      and not device.moves_from(from, command).is_empty()
       and every move in device.moves_from(from, command) {
         leads_on(device, promises, steps, step, from, move)
       }
