@@ -20,7 +20,9 @@ pub data RetryStep<S: Key + Copy + Owned, C: Key + Copy + Owned, R: Key + Copy +
 }
 
 // A step that isn't a repeat needs no heights, so they're all 0.
-pub fn RetryStep.height(self, state: S) -> Size { @heights.get(state) else 0 }
+pub fn RetryStep.height(self, state: S) -> Size {
+  if @is_repeat and @heights.get(state) is some(height) { height } else { 0 }
+}
 
 // A way to a goal, which starts at its first step. It changes to a different command only a bounded
 // number of times.
