@@ -9,6 +9,7 @@ import ./retry_plan { RetryPlan, RetryStep }
 import ./search/graph { Branch, Graph, Route, is_real, root }
 import ./search/problem { NumberedPromises, NumberedState, Outcome, Problem, Setback, has, has_all }
 import ./search/repeats { Stages }
+import ./search/retry_trap
 import ./search/search
 import ./search/trap
 

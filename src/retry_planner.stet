@@ -17,8 +17,15 @@ pub fn find_with_repeats<S: Key + Copy + Owned, C: Key + Copy + Owned, R: Key + 
 
   numbered_start = start.map(state => u32(number_of(device.names.states, state)))
   var graph = Graph.new(numbered(device, goal, :used), numbered_start, budget)
-  match search.solve_with_repeats(edit graph, numbered_promises(device, promises)) {
-    :impossible => :impossible
+  promised = numbered_promises(device, promises)
+  match search.solve_with_repeats(edit graph, promised) {
+    :impossible(trapped) => {
+      if not retry_trap.check(graph, promised, trapped) {
+        panic("the search's verdict of impossible fails its check")
+      }
+
+      :impossible
+    }
     :exhausted => :exhausted
     :found(solution) => {
       steps = retry_steps_of(device, graph, solution.stages)

@@ -31,9 +31,10 @@ fn waiting() -> Case { Case { moves: [[0], [2]], drifts: [[1], []], passing: [0]
 
 test "a wait ends if its state is passing, and the device can't come back to it" {
   expect waiting().ending() == :sure(Map.of_pairs<Int, List<Size>>([(root, [1, 0])]))
-  expect Case { ..waiting(), passing: [] }.ending() is :unsure
-  expect Case { ..waiting(), drifts: [[1], [0]] }.ending() is :unsure
-  expect Case { ..waiting(), moves: [[0], [0, 2]] }.ending() is :unsure
+  expect Case { ..waiting(), passing: [] }.ending() is :unsure(_)
+  expect Case { ..waiting(), drifts: [[1], [0]] }.ending()
+    == :unsure([Point { node: root, state: 1 }, Point { node: root, state: 0 }])
+  expect Case { ..waiting(), moves: [[0], [0, 2]] }.ending() is :unsure(_)
 }
 
 test "a drift to the same state doesn't end a wait" {
@@ -42,7 +43,7 @@ test "a drift to the same state doesn't end a wait" {
 
 test "moves that go back and forth leave a passing state each time" {
   case = Case { moves: [[1], [0, 2]], drifts: [[1], []], passing: [0] }
-  expect case.ending() is :unsure
+  expect case.ending() is :unsure(_)
   expect Case { ..case, setbacks: [(1, 0)] }.ending() is :sure(_)
 }
 

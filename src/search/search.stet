@@ -3,6 +3,7 @@ import ./dive { Dive }
 import ./graph { Graph, OutOfBudget, Route, root }
 import ./problem { NumberedPromises }
 import ./repeats { Stages }
+import ./retry_trap { RetryTrap }
 
 pub data Solution { routes: List<Route?>, is_shortest: Bool }
 
@@ -30,7 +31,7 @@ pub fn solve(edit graph: Graph) -> Verdict {
 
 pub data RetrySolution { stages: Stages, is_shortest: Bool }
 
-pub type RetryVerdict = found(RetrySolution) | impossible | exhausted
+pub type RetryVerdict = found(RetrySolution) | impossible(RetryTrap) | exhausted
 
 // Explores just as `solve` does, and looks for a route with repeats on the way. That's only the
 // answer if there's none without, so the exploring goes on after it's found.
@@ -53,7 +54,11 @@ pub fn solve_with_repeats(edit graph: Graph, promises: NumberedPromises) -> Retr
     return :found(RetrySolution { stages, is_shortest: false })
   }
 
-  if has_run_out { :exhausted } else { :impossible }
+  if has_run_out { return :exhausted }
+  stages = latest else panic("the last look was at the whole graph")
+  :impossible(retry_trap.build(edit graph, promises, stages.routes) catch OutOfBudget {} {
+    return :exhausted
+  })
 }
 
 // Each look for repeats starts afresh, so it waits until the exploring has doubled or is over.
