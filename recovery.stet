@@ -250,6 +250,9 @@ pub fn Tracker.find_retry_plan(
 ) -> Search<RetryPlan<S, C, R>> fails Unknown<S, C, R> {
   claim succeeds == @knows(goal)
   claim if succeeds and result is :found(plan) { @can_use_retry(plan) and plan.goal == goal }
+  claim if succeeds and result is :impossible {
+    every plan: RetryPlan<S, C, R> { not (@can_use_retry(plan) and plan.goal == goal) }
+  }
 
   // There's one search, which gets just this budget, and is only exhausted if it's refused more.
   claim before Graph.new(_, _, given) { given == budget and not Graph.new called }

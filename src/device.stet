@@ -16,6 +16,9 @@ pub type Device<S: Key + Copy + Owned, C: Key + Copy + Owned, R: Key + Copy + Ow
         and @names.replies.has(move.reply)
     }
   }
+  claim every pair, moves in @moves {
+    every move in moves { (move.from, move.command) == pair }
+  }
   claim every _, drifts in @drifts {
     every drift in drifts { @names.states.has(drift.to) }
   }
@@ -75,8 +78,9 @@ fn index_moves<S: Key + Copy + Owned, C: Key + Copy + Owned, R: Key + Copy + Own
     }
   }
 
-  claim every _, group in result {
-    not group.is_empty() and every move in group { moves.has(move) }
+  claim every pair, group in result {
+    not group.is_empty()
+      and every move in group { moves.has(move) and (move.from, move.command) == pair }
   }
 
   moves.group_by(move => (move.from, move.command))

@@ -1,15 +1,17 @@
 // Numbers a device for the search, and turns what that finds into a checked answer.
 
-part proofs/impossible, retry_planner
+part proofs/impossible, proofs/retry_impossible, retry_planner
 
+import ./description { Move }
 import ./device { Device }
 import ./plan { Action, Goal, Plan, Step }
 import ./promises { Promises }
 import ./retry_plan { RetryPlan, RetryStep }
+import ./search/ending { Link, Point }
 import ./search/graph { Branch, Graph, Route, is_real, root }
 import ./search/problem { NumberedPromises, NumberedState, Outcome, Problem, Setback, has, has_all }
 import ./search/repeats { Stages }
-import ./search/retry_trap
+import ./search/retry_trap { RetryTrap }
 import ./search/search
 import ./search/trap
 

@@ -15,6 +15,8 @@ pub fn find_with_repeats<S: Key + Copy + Owned, C: Key + Copy + Owned, R: Key + 
       and retry_plan.is_sound(device, promises, found)
   }
 
+  claim if result is :impossible { has_no_retry_plan(device, promises, start, goal) }
+
   numbered_start = start.map(state => u32(number_of(device.names.states, state)))
   var graph = Graph.new(numbered(device, goal, :used), numbered_start, budget)
   promised = numbered_promises(device, promises)
@@ -24,6 +26,7 @@ pub fn find_with_repeats<S: Key + Copy + Owned, C: Key + Copy + Owned, R: Key + 
         panic("the search's verdict of impossible fails its check")
       }
 
+      proof trap_rules_out_retry_plans(device, promises, start, goal, graph, promised, trapped)
       :impossible
     }
     :exhausted => :exhausted
@@ -41,6 +44,8 @@ fn numbered_promises<S: Key + Copy + Owned, C: Key + Copy + Owned, R: Key + Copy
   device: Device<S, C, R>,
   promises: Promises<S, C, R>,
 ) -> NumberedPromises {
+  claim promises_as_much(device, promises, result)
+
   names = device.names
   setbacks = promises.setbacks.map(move => Setback {
     from: u32(number_of(names.states, move.from)),
@@ -71,4 +76,19 @@ fn retry_steps_of<S: Key + Copy + Owned, C: Key + Copy + Owned, R: Key + Copy + 
   }
 
   steps
+}
+
+// Whether there's no plan at all, with any number of repeats, that safely takes these states to the
+// goal.
+pub spec fn has_no_retry_plan<S: Key + Copy + Owned, C: Key + Copy + Owned, R: Key + Copy + Owned>(
+  device: Device<S, C, R>,
+  promises: Promises<S, C, R>,
+  start: Set<S>,
+  goal: Goal<S>,
+) -> Bool {
+  every way: RetryPlan<S, C, R> {
+    not (way.goal == goal
+      and retry_plan.is_sound(device, promises, way)
+      and way.steps[0].possible.has_all(start))
+  }
 }

@@ -122,7 +122,7 @@ proof fn no_step_is_trapped<S: Key + Copy + Owned, C: Key + Copy + Owned, R: Key
   prove every branch: Branch {
     if is_real(graph.problem, graph.nodes, node, number, branch) { not has(trapped, branch.node) }
   } by {
-    next = next_position(device, step, branch.reply)
+    next = next_position(device, step.action, branch.reply)
     branch_carries_over(
       device,
       replies,
@@ -141,12 +141,12 @@ proof fn no_step_is_trapped<S: Key + Copy + Owned, C: Key + Copy + Owned, R: Key
 // The step that follows a numbered reply, or -1 if there's none.
 spec fn next_position<S: Key + Copy + Owned, C: Key + Copy + Owned, R: Key + Copy + Owned>(
   device: Device<S, C, R>,
-  step: Step<S, C, R>,
+  action: Action<C, R>,
   reply: Int,
 ) -> Int {
-  if step.action is :send(_, next) { return next }
+  if action is :send(_, next) { return next }
   if not (0 <= reply < device.names.replies.size) { return -1 }
-  if step.action.next(device.names.replies.key_at(reply)) is some(next) { next } else { -1 }
+  if action.next(device.names.replies.key_at(reply)) is some(next) { next } else { -1 }
 }
 
 // What's known of a step's states on the device is known of their numbers in the problem too.
@@ -210,12 +210,12 @@ proof fn branch_carries_over<S: Key + Copy + Owned, C: Key + Copy + Owned, R: Ke
   require way.steps[position].action.command() == device.names.commands.key_at(command)
   require has_all(marks_of(device.names.states, way.steps[position].possible), from)
   require posed.can_lead(from, command, reply, to)
-  claim way.steps.get(next_position(device, way.steps[position], reply)) is some(later)
+  claim way.steps.get(next_position(device, way.steps[position].action, reply)) is some(later)
     and later.commands_left < way.steps[position].commands_left
     and has_all(marks_of(device.names.states, later.possible), to)
 
   step = way.steps[position]
-  next = next_position(device, step, reply)
+  next = next_position(device, step.action, reply)
   prove every state in from {
     every outcome in posed.moves_from(state, command) { goes_on(device, way, step, outcome) }
   } by {
@@ -236,7 +236,7 @@ spec fn goes_on<S: Key + Copy + Owned, C: Key + Copy + Owned, R: Key + Copy + Ow
   step: Step<S, C, R>,
   outcome: Outcome,
 ) -> Bool {
-  way.steps.get(next_position(device, step, outcome.reply)) is some(later)
+  way.steps.get(next_position(device, step.action, outcome.reply)) is some(later)
     and later.commands_left < step.commands_left
     and has(marks_of(device.names.states, later.possible), outcome.to)
 }

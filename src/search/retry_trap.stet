@@ -36,6 +36,8 @@ pub fn build(edit graph: Graph, promises: NumberedPromises, routes: [Route?]) ->
   ends = List
     .filled_by(walk.choices.size, at => at)
     .filter(at => holds(graph, trap, walk.choices.key_at(at), 0))
+
+  // allow(slow-guard): It reads the ends once.
   for depth, at in walk.links.reversed().reachable(ends) {
     choice = graph.choices[walk.choices.key_at(at)]
     trap.depths[(choice.from, choice.command)] = depth
