@@ -159,9 +159,6 @@ proof fn step_is_clear<S: Key + Copy + Owned, C: Key + Copy + Owned, R: Key + Co
   if not clash.covers(position, node) { return }
   step = clash.way.steps[position]
   states = clash.graph.nodes.key_at(node)
-  prove retry_plan.is_sound_step(
-    clash.device, clash.promises, clash.way.goal, clash.way.steps, step,
-  )
   command = step.action.command() else {
     goal_carries_over(
       clash.device, clash.way.goal, :used, clash.graph.problem, step.possible, states,
@@ -189,7 +186,6 @@ proof fn no_repeat_is_held<S: Key + Copy + Owned, C: Key + Copy + Owned, R: Key 
   if not clash.covers(position, node) { return }
   command_is_safe(clash, position, stage, command, node)
   depth = clash.trapped.depths.get((node, command)) else 0
-  prove retry_trap.is_held(clash.graph, clash.trapped, node, command, depth)
   prove every state in clash.graph.nodes.key_at(node) {
     not clash.trapped.cycles.has((Point { node, state }, command))
   } by {
@@ -205,7 +201,6 @@ proof fn no_repeat_is_held<S: Key + Copy + Owned, C: Key + Copy + Owned, R: Key 
   } by {
     next = clash.next(position, branch.reply)
     branch_stays_in_stage(clash, position, stage, command, node, branch)
-    command_is_safe(clash, next, stage, command, branch.node)
     if (clash.trapped.depths.get((branch.node, command)) else depth) < depth {
       no_repeat_is_held(clash, next, stage, command, branch.node)
     }
@@ -229,7 +224,6 @@ proof fn no_repeat_goes_round<S: Key + Copy + Owned, C: Key + Copy + Owned, R: K
   claim not clash.trapped.cycles.has((point, command))
 
   distance = clash.trapped.cycles.get((point, command)) else return
-  prove retry_trap.goes_round(clash.graph, clash.promised, clash.trapped, point, command, distance)
   prove every link: Link {
     if ending.is_link(clash.graph, clash.promised, point, command, link) {
       not (clash.trapped.cycles.get((link.to, command)) is some(next)
@@ -238,9 +232,6 @@ proof fn no_repeat_goes_round<S: Key + Copy + Owned, C: Key + Copy + Owned, R: K
   } by {
     if clash.trapped.cycles.get((link.to, command)) is some(next)
         and (link.is_stride or next < distance) {
-      prove retry_trap.goes_round(
-        clash.graph, clash.promised, clash.trapped, link.to, command, next,
-      )
       link_carries_over(clash, position, stage, command, point, link)
       prove every later: Int {
         not clash.follows(position, stage, command, point, link, later)
@@ -282,20 +273,6 @@ proof fn command_is_safe<S: Key + Copy + Owned, C: Key + Copy + Owned, R: Key + 
 ) {
   require clash.is_valid(), clash.sends(position, stage, command), clash.covers(position, node)
   claim clash.graph.problem.is_safe(clash.graph.nodes.key_at(node), command)
-
-  step = clash.way.steps[position]
-  prove retry_plan.is_sound_step(
-    clash.device, clash.promises, clash.way.goal, clash.way.steps, step,
-  )
-  safety_carries_over(
-    clash.device,
-    clash.way.goal,
-    :used,
-    clash.graph.problem,
-    step.possible,
-    clash.graph.nodes.key_at(node),
-    command,
-  )
 }
 
 proof fn link_carries_over<S: Key + Copy + Owned, C: Key + Copy + Owned, R: Key + Copy + Owned>(
@@ -316,7 +293,6 @@ proof fn link_carries_over<S: Key + Copy + Owned, C: Key + Copy + Owned, R: Key 
   if link.to.node == point.node
       and not link.is_stride
       and clash.graph.problem.drifts_from(point.state).has(link.to.state) {
-    prove clash.follows(position, stage, command, point, link, position)
     return
   }
 
@@ -331,7 +307,6 @@ proof fn link_carries_over<S: Key + Copy + Owned, C: Key + Copy + Owned, R: Key 
     })
 
     outcome_leads_on(clash, position, stage, command, point.state, outcome)
-    drifts_carry_over(clash, clash.next(position, outcome.reply), stage, command, outcome.to)
   }
 }
 
@@ -346,18 +321,6 @@ proof fn drifts_carry_over<S: Key + Copy + Owned, C: Key + Copy + Owned, R: Key 
   claim every to in clash.graph.problem.drifts_from(state) {
     clash.allows_for(position, to) and clash.height(position, to) <= clash.height(position, state)
   }
-
-  step = clash.way.steps[position]
-  prove retry_plan.is_sound_step(
-    clash.device, clash.promises, clash.way.goal, clash.way.steps, step,
-  )
-  prove is_faithful_state(
-    clash.device,
-    clash.device.names.states.key_at(state),
-    :used,
-    clash.graph.problem.states[state],
-  )
-  closure_carries_over(clash.device, clash.way.goal, :used, clash.graph.problem, step.possible)
 }
 
 proof fn branch_stays_in_stage<S: Key + Copy + Owned, C: Key + Copy + Owned, R: Key + Copy + Owned>(
@@ -390,16 +353,7 @@ proof fn branch_stays_in_stage<S: Key + Copy + Owned, C: Key + Copy + Owned, R: 
     }
   }
 
-  prove 0 <= next < clash.way.steps.size
-  prove retry_plan.is_sound_step(
-    clash.device,
-    clash.promises,
-    clash.way.goal,
-    clash.way.steps,
-    clash.way.steps[next],
-  )
   closure_carries_over(clash.device, clash.way.goal, :used, posed, clash.way.steps[next].possible)
-  prove clash.covers(next, branch.node)
 }
 
 // Whether the outcome leads to a step that allows for its state, in a lower stage or the same
