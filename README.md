@@ -79,8 +79,9 @@ A sequence's `commands` are only safe if each one arrives. Where one may be lost
 `sequence.plan` with `advise`, which stays safe whatever you've reported.
 
 A search returns `:found`, `:impossible` or `:exhausted`. `:impossible` means that no safe way is
-sure to work in a bounded number of commands, so "retry until it works" doesn't count, and nor does
-ending in a state that may drift out of the goal. `:exhausted` means that a larger budget may help.
+sure to work in a bounded number of commands, so "retry until it works" needs the search in the next
+section. Ending in a state that may drift out of the goal never counts. `:exhausted` means that a
+larger budget may help.
 
 The budget counts units of work: trying a command in one state, or following one move or drift. Once
 a search has a way, it uses what's left to look for a shorter one, and the plan's `is_shortest` says
@@ -91,15 +92,101 @@ those of 1,000 states (bench/main.stet), but a hard device of 30 states can exha
 500,000 steps took 0.5 s and 400 MB. Each step has a copy of its states, so long names take more.
 Outside the budget, each search reads the whole description once, and each `advise` the whole plan.
 
+## Waiting and retrying
+An axis finishes homing by itself, and a modem's dial gets through in the end. To plan on that, make
+the tracker with `Tracker.with_promises(description, passing, setbacks)`. Both lists are optional.
+- The device never stays in a `passing` state for good, whatever is sent. It may come back to it.
+- It makes each move in `setbacks` only finitely often while that command is sent again and again.
+
+Any other drift may never happen, and any other move may happen every time. Promises never change
+which states are possible, and `find_plan` and `find_sequence` ignore them. The call fails with a
+`PromiseError` that names the culprit if a state or a move isn't described, if a passing state has
+no drift to another, or if all of a command's moves in some state are setbacks.
+
+```stet
+import local/recovery { Description, Drift, Move, Tracker }
+
+type State = unhomed | homing | ready
+type Command = home | status
+type Reply = ok | unhomed | homing | ready
+type DriverError = no_plan | stuck
+
+const axis = Description<State, Command, Reply> {
+  states: State.all,
+  commands: Command.all,
+  replies: Reply.all,
+  moves: [
+    Move { from: :unhomed, command: :home, reply: :ok, to: :homing },
+    Move { from: :ready, command: :home, reply: :ok, to: :homing },
+    Move { from: :unhomed, command: :status, reply: :unhomed, to: :unhomed },
+    Move { from: :homing, command: :status, reply: :homing, to: :homing },
+    Move { from: :ready, command: :status, reply: :ready, to: :ready },
+  ],
+  forbidden: [(:homing, :home)],
+  drifts: [Drift { from: :homing, to: :ready }],
+}
+
+fn main() {
+  var tracker = Tracker.with_promises(axis, passing: [:homing])
+  :found(plan) = tracker.find_retry_plan(:reach([:ready])) else fail DriverError.no_plan
+  Console.print("{plan}")
+
+  // These stand in for a real axis.
+  var replies: List<Reply> = [:unhomed, :ok, :homing, :homing, :ready], tries = 0
+  loop {
+    command = match tracker.advise_retry(plan) {
+      :send(command) => command
+      :repeat(command) => {
+        tries += 1
+        if tries > 100 { fail DriverError.stuck }  // A broken axis won't keep its promise.
+        _ = Timer.sleep(50ms)
+        command
+      }
+      :done => break
+      :off_plan => fail DriverError.no_plan  // After a timeout or a gap, search again instead.
+    }
+
+    reply = replies.remove(0)
+    tracker.report(:replied(command, reply))
+    Console.print("{command}: {reply}")
+  }
+}
+```
+```text
+0. in unhomed or homing or ready: send status; unhomed -> 1, homing -> 2, ready -> 3
+1. in unhomed: send home; ok -> 2
+2. in homing or ready: repeat status; homing -> 2, ready -> 3
+3. in ready: done
+status: unhomed
+home: ok
+status: homing
+status: homing
+status: ready
+```
+- `find_retry_plan(goal, budget)` looks for a plan that may send one command again and again. The
+  command is allowed in every round, and the repeat is sure to end if the device keeps its promises.
+- **A repeat has just one command.** A plan changes to another only a bounded number of times, so a
+  loop such as "clear, home, clear, home" isn't offered. A goal that needs one is `:impossible`.
+- `advise_retry(plan)` is like `advise`, but says `:repeat(command)` in place of `:send(command)` if
+  the command belongs to a repeat. The package keeps no clock, so pausing and giving up are yours.
+- `plan.repeats()` says whether it has a repeat. If so, `max_commands()` is none, and `is_shortest` is
+  false. A step's `stage` and `heights` only show why the plan ends, and don't count commands.
+
+Given enough budget, you get a shortest plan without repeats if there is one. So the search goes on
+after it has a plan that repeats, and returns that one if the budget runs out. Looking for repeats
+counts against the budget too, so this search may need a few times as much as `find_plan`. Three
+axes as one device of 64 states need about 40,000 units, and four need about 700,000.
+
 ## What's proved
 These hold if the description and the reports are accurate. The proofs are checked for Ints, and the
-code is the same for other types. `Tracker.new`, `report`, `forget`, `state`, `is_safe` and `advise`
-always end, and never panic. That isn't proved of a search, so what's said of one is about calls
-that return.
+code is the same for other types. `Tracker.new`, `with_promises`, `report`, `forget`, `state`,
+`is_safe`, `advise` and `advise_retry` always end, and never panic. That isn't proved of a search, so
+what's said of one is about calls that return.
 
 **Tracking**
 - A description is accepted just when it has a state and a reply, lists every name that it uses, and
-  has a move for each command wherever that isn't forbidden.
+  has a move for each command wherever that isn't forbidden. Its promises are accepted just when they
+  have none of the three faults above.
 - After a report, the possible set has every state that the device could be in, and no other.
 - A report fails just when it has an unknown name or fits no possible state, and says which.
 - While the device makes only its described moves and drifts, no run of true reports, of any of the
@@ -108,6 +195,7 @@ that return.
 - `advise` never suggests a command that isn't described or that's forbidden in a possible state,
   and `is_safe` never allows one. `advise` says `:done` just when the goal is met. Until then, with
   a plan for this device, it says `:off_plan` just when no step allows for all the possible states.
+  All of that holds of `advise_retry` too, however long a repeat has gone on.
 
 **Following a way** that was found for the current states, if each command arrives once:
 - If you report each reply, and it fits, you're never off a plan, and need at most `max_commands()`.
@@ -115,20 +203,31 @@ that return.
 - If you just send a sequence's `commands`, none is forbidden when it arrives, and the device ends
   among `final_states()`, which meet the goal.
 
+**Following a plan that may repeat,** if each command arrives once and you report each reply:
+- While the replies fit, you're never off the plan, and never exceed a `max_commands()` that it states.
+- Even if the device breaks its promises, you send only a bounded number of commands, apart from those
+  that are advised as `:repeat` and are the same as the one before.
+- Between one setback and the next, the device can only wait in a passing state a bounded number of
+  times, and gets only a bounded number of commands outside those waits.
+
+So a run could only go on forever with endless setbacks of one command, or one endless wait. If the
+device keeps its promises, the advice ends at the goal.
+
 **The budget**
 - A search gets just the budget that you gave, and the work that it counts never goes over that.
-- It counts each command that it tries in a state, and each move and drift that it follows. It may
-  go through one command's moves or drifts before it finds that it can't pay for them.
+- As it explores, it counts each command that it tries in a state, and each move and drift that it
+  follows. It may go through one command's moves or drifts before it finds that it can't pay for them.
 - It only says `:exhausted` after some work didn't fit in what was left.
 
 ### Checked on every call
 These two verdicts are only returned after a proved check. If a bug in the search made one wrong, the
 call would panic.
 - `:found`: each command is allowed in every state that's possible by then, and every branch ends at
-  the goal.
+  the goal. Each repeat ends as described above.
 - `:impossible`: whichever safe commands are sent, the device can reply so that the goal is never
   sure to be met. It's proved that there's then no plan of any length (for `find_sequence`, no
-  sequence), so no budget would find one.
+  sequence), so no budget would find one. For `find_retry_plan`, the device can do so while keeping
+  its promises, and it's proved that no plan with repeats would pass the check for `:found`.
 
 ### Only tested
 - That the search passes those checks, that it gives an answer once the budget can pay for every set
@@ -141,3 +240,7 @@ call would panic.
 The first two are compared with models on random devices of up to 16 states, and with known answers
 on larger searches, of up to 184,756 sets of states. That time and memory are in proportion to the
 budget is only measured, apart from two tests of cases where time once wasn't.
+
+For `find_retry_plan`, the verdict, `is_shortest`, the choice of a plan without repeats, the marking
+of repeats and the advice after a timeout or a gap are compared with a model on random devices of up
+to six states. That looking for repeats pays for all its work is only tested, on a few devices.
