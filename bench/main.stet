@@ -22,6 +22,16 @@ fn scrambled(states: Int, commands: Int, replies: Int) -> Description<Int, Int, 
   }
 }
 
+// The same, but each command may also fail with a reply of its own, which is a setback.
+fn flaky(machine: Description<Int, Int, Int>) -> Tracker<Int, Int, Int> {
+  failure = machine.replies.size
+  setbacks = machine.moves.map(move => Move { ..move, reply: failure, to: move.from })
+  Tracker.with_promises(
+    Description { ..machine, replies: numbers(failure + 1), moves: machine.moves + setbacks },
+    setbacks: setbacks,
+  )
+}
+
 fn outcome<T>(search: Search<T>, describe: fn(T) -> Text) -> Text {
   match search {
     :found(way) => describe(way)
@@ -46,6 +56,7 @@ fn main() {
   for states in [10, 100, 1_000, 10_000, 100_000] {
     Console.print("{states} states, 8 commands and 3 replies")
     tracker = Tracker.new(scrambled(states, 8, 3))
+    retrying = flaky(scrambled(states, 8, 3))
     timed("a timeout", () => {
       var after = copy tracker
       after.report(:timed_out(0))
@@ -64,6 +75,10 @@ fn main() {
           tracker.find_sequence(goal, budget),
           sequence => "{sequence.commands.size} commands",
         ),
+      )
+      timed(
+        "a plan to {goal}, if each command may need retries",
+        () => outcome(retrying.find_retry_plan(goal, budget), plan => "{plan.steps.size} steps"),
       )
     }
   }

@@ -72,3 +72,16 @@ test "a plan can be thousands of commands long" {
   :found(plan) = tracker.find_plan(:reach([0])) else panic("there's a plan")
   expect plan.max_commands() == 4_999 and plan.is_shortest
 }
+
+test "a plan retries its way from each of 300 states, and doesn't if it needn't" {
+  var machine = scrambled(300)
+  flaky_commands = each(2, 4)
+  setbacks = machine.moves
+    .filter(move => move.command < flaky_commands)
+    .map(move => Move { ..move, reply: 2, to: move.from })
+  machine.replies.push(2)
+  machine.moves += setbacks
+  tracker = Tracker.with_promises(machine, setbacks: setbacks)
+  :found(plan) = tracker.find_retry_plan(:reach([0])) else panic("there's a plan")
+  expect plan.repeats() == (flaky_commands == 4)
+}

@@ -1,7 +1,9 @@
 // A greedy walk that heads for the smallest sets first. It finds a route where there are far too
 // many sets to walk breadth first, though often not the shortest. It only picks nodes to expand, so
 // no verdict rests on it.
+import ./ending
 import ./graph { Graph, OutOfBudget, root }
+import ./problem { NumberedPromises }
 
 // A choice that's being tried. Its branches are solved one at a time, so that no work goes into the
 // later ones if an early one is a dead end.
@@ -16,9 +18,13 @@ pub type Dive {
   solved: Set<Int> = Set(),
   // The attempts that wait for each node to be solved.
   blocked: Map<Int, List<Attempt>> = Map(),
+  promises: NumberedPromises?,
+  // The choices that may lead straight back to their own node, but are sure to stop doing so.
+  repeats: Set<Int> = Set(),
 }
 
-pub fn Dive.new() -> Dive { Dive {} }
+// Given promises, its route may have repeats of a single node, as most polls and retries are.
+pub fn Dive.new(take promises: NumberedPromises? = none) -> Dive { Dive { promises } }
 
 pub fn Dive.has_found_route(self) -> Bool { @solved.has(root) }
 
@@ -32,7 +38,7 @@ pub fn Dive.step(edit self, edit graph: Graph) fails OutOfBudget {
   if @solved.has(choice.from) { return }
   for at in attempt.solved_branches..choice.branches.size {
     node = choice.branches[at].node
-    if not graph.node(node).is_goal and not @solved.has(node) {
+    if @needs_solving(graph, attempt.choice, node) and not @solved.has(node) {
       @blocked.get_or_insert(node, []).push(Attempt { ..attempt, solved_branches: at })
       return @open(edit graph, node)
     }
@@ -45,8 +51,19 @@ pub fn Dive.step(edit self, edit graph: Graph) fails OutOfBudget {
 fn Dive.open(edit self, edit graph: Graph, node: Int) fails OutOfBudget {
   if not @opened.add(node) { return }
   for choice in graph.expand(node) {
-    @schedule(Attempt { choice, solved_branches: 0 }, hardest_branch(graph, choice))
+    if @promises is some(promises)
+        and graph.choices[choice].branches.any(branch => branch.node == node)
+        and ending.of(edit graph, promises, [choice]) is :sure(_) {
+      @repeats.add(choice)
+    }
+
+    @schedule(Attempt { choice, solved_branches: 0 }, @hardest_branch(graph, choice))
   }
+}
+
+// Whether a choice can only be used once this node, which it may lead to, has been solved.
+fn Dive.needs_solving(self, graph: Graph, choice: Int, node: Int) -> Bool {
+  not graph.node(node).is_goal and not (node == graph.choices[choice].from and @repeats.has(choice))
 }
 
 // Attempts from before the latest node was solved come last, since most were other ways to solve
@@ -57,11 +74,11 @@ fn Dive.schedule(edit self, attempt: Attempt, hardness: Int) {
 
 fn is_sooner(a: Entry, b: Entry) -> Bool { a.priority < b.priority }
 
-// The size of the largest set that a choice can lead to, apart from goals.
-fn hardest_branch(graph: Graph, choice: Int) -> Int {
+// The size of the largest set that a choice can lead to, of those that need solving.
+fn Dive.hardest_branch(self, graph: Graph, choice: Int) -> Int {
   var hardest = 0
   for branch in graph.choices[choice].branches {
-    if not graph.node(branch.node).is_goal {
+    if @needs_solving(graph, choice, branch.node) {
       hardest = max(hardest, graph.states(branch.node).size)
     }
   }

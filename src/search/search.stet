@@ -17,7 +17,7 @@ pub fn solve(edit graph: Graph) -> Verdict {
   claim graph.extends(old graph)
   claim if result is :exhausted { Graph.spend failed OutOfBudget }
 
-  var explorer = Explorer.new(), has_run_out = false
+  var explorer = Explorer.new(Dive.new()), has_run_out = false
 
   // What was explored before the budget ran out may be enough, so it's judged like any other graph.
   explorer.explore(edit graph) catch OutOfBudget {} { has_run_out = true }
@@ -33,13 +33,13 @@ pub data RetrySolution { stages: Stages, is_shortest: Bool }
 
 pub type RetryVerdict = found(RetrySolution) | impossible(RetryTrap) | exhausted
 
-// Explores just as `solve` does, and looks for a route with repeats on the way. That's only the
+// Explores as `solve` does, and looks for a route with repeats on the way. That's only the
 // answer if there's none without, so the exploring goes on after it's found.
 pub fn solve_with_repeats(edit graph: Graph, promises: NumberedPromises) -> RetryVerdict {
   claim graph.extends(old graph)
   claim if result is :exhausted { Graph.spend failed OutOfBudget }
 
-  var explorer = Explorer.new(), latest: Stages? = none, has_run_out = false
+  var explorer = Explorer.new(Dive.new(promises)), latest: Stages? = none, has_run_out = false
   explore_with_repeats(edit graph, promises, edit explorer, edit latest) catch OutOfBudget {} {
     has_run_out = true
   }
@@ -61,7 +61,7 @@ pub fn solve_with_repeats(edit graph: Graph, promises: NumberedPromises) -> Retr
   })
 }
 
-// Each look for repeats starts afresh, so it waits until the exploring has doubled or is over.
+// Each look for repeats starts afresh, so it waits until the explorer looks for routes too.
 fn explore_with_repeats(
   edit graph: Graph,
   promises: NumberedPromises,
@@ -69,10 +69,15 @@ fn explore_with_repeats(
   edit latest: Stages?,
 ) fails OutOfBudget {
   while not explorer.is_over() {
-    next_look = 2 * explorer.work + 1
-    while not explorer.is_over() and explorer.work < next_look { explorer.take_turn(edit graph) }
+    explorer.take_turn(edit graph)
     if latest is some(stages) and stages.has_route() { continue }
-    if graph.routes()[root] is none { latest = repeats.solve(edit graph, promises) }
+    if (explorer.is_look_due() or explorer.is_over()) and graph.routes()[root] is none {
+      stages = repeats.solve(edit graph, promises)
+
+      // From here on, only a route without repeats is of any use.
+      if stages.has_route() { explorer.dive = Dive.new() }
+      latest = stages
+    }
   }
 }
 
@@ -90,7 +95,7 @@ type Explorer {
   next_look: Int = 0,
 }
 
-fn Explorer.new() -> Explorer { Explorer { sweep: Sweep.new(), dive: Dive.new() } }
+fn Explorer.new(take dive: Dive) -> Explorer { Explorer { sweep: Sweep.new(), dive } }
 
 fn Explorer.explore(edit self, edit graph: Graph) fails OutOfBudget {
   while not @is_over() { @take_turn(edit graph) }
@@ -101,18 +106,22 @@ fn Explorer.is_over(self) -> Bool {
   @sweep.has_seen_all() or (@best is some(length) and @sweep.rules_out_less_than(length))
 }
 
+// Looking for routes reads the whole graph, so it waits until the work has doubled or the dive has
+// found one.
+fn Explorer.is_look_due(self) -> Bool { @work >= @next_look }
+
 fn Explorer.take_turn(edit self, edit graph: Graph) fails OutOfBudget {
   claim graph.extends(old graph)
 
   before = graph.work
 
-  // Looking for routes reads the whole graph, so it waits until the work has doubled.
-  if @work >= @next_look or (@best is none and @dive.has_found_route()) {
+  if @is_look_due() {
     @best = graph.routes()[root]?.length
     @next_look = 2 * @work + 1
   } else if @best is none and not @dive.is_over() and 2 * @dive_work <= @work {
     @dive.step(edit graph)
     @dive_work += graph.work - before
+    if @dive.has_found_route() { @next_look = 0 }
   } else {
     @sweep.step(edit graph)
   }
