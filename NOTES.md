@@ -30,8 +30,9 @@
 - A drift is silent. If a device announces a change by itself, the driver reports that with `:saw`.
 - A goal that names a state that isn't described fails, and an empty `:reach` is never met.
 - A goal that's already met is found with no commands, even on a budget of 0.
-- A search depends only on the description, the possible states, the goal and the budget, so it
-  always gives the same answer. Which of several equally short ways it picks isn't promised.
+- A search depends only on the description, its promises, the possible states, the goal and the
+  budget, so it always gives the same answer. Which of several equally good ways it picks isn't
+  promised.
 - A plan is as long as its longest branch, and every command costs the same.
 - `advise` may skip steps of a plan or a sequence once the reports have made them needless.
 - A device has left a passing state once a drift or a move takes it to another, even if it's back

@@ -175,7 +175,8 @@ status: ready
 Given enough budget, you get a shortest plan without repeats if there is one. So the search goes on
 after it has a plan that repeats, and returns that one if the budget runs out. Looking for repeats
 counts against the budget too, so this search may need a few times as much as `find_plan`. Three
-axes as one device of 64 states need about 40,000 units, and four need about 700,000.
+axes as one device of 64 states need about 15,000 units. The default budget found plans for random
+devices of 1,000 states whose commands may all need retrying (bench/main.stet).
 
 ## What's proved
 These hold if the description and the reports are accurate. The proofs are checked for Ints, and the
@@ -203,7 +204,8 @@ what's said of one is about calls that return.
 - If you just send a sequence's `commands`, none is forbidden when it arrives, and the device ends
   among `final_states()`, which meet the goal.
 
-**Following a plan that may repeat,** if each command arrives once and you report each reply:
+**Following a plan that may repeat,** found for the current states, if each command arrives once and
+you report each reply:
 - While the replies fit, you're never off the plan, and never exceed a `max_commands()` that it states.
 - Even if the device breaks its promises, you send only a bounded number of commands, apart from those
   that are advised as `:repeat` and are the same as the one before.
