@@ -169,8 +169,8 @@ status: ready
   loop such as "clear, home, clear, home" isn't offered. A goal that needs one is `:impossible`.
 - `advise_retry(plan)` is like `advise`, but says `:repeat(command)` in place of `:send(command)` if
   the command belongs to a repeat. The package keeps no clock, so pausing and giving up are yours.
-- `plan.repeats()` says whether it has a repeat. If so, `max_commands()` is none, and `is_shortest` is
-  false. A step's `stage` and `heights` only show why the plan ends, and don't count commands.
+- `plan.repeats()` says whether it has a repeat. If so, `max_commands()` is none, and `is_shortest`
+  is false. A step's `stage` and `heights` only show why the plan ends, and don't count commands.
 
 Given enough budget, you get a shortest plan without repeats if there is one. So the search goes on
 after it has a plan that repeats, and returns that one if the budget runs out. Looking for repeats
@@ -206,9 +206,10 @@ what's said of one is about calls that return.
 
 **Following a plan that may repeat,** found for the current states, if each command arrives once and
 you report each reply:
-- While the replies fit, you're never off the plan, and never exceed a `max_commands()` that it states.
-- Even if the device breaks its promises, you send only a bounded number of commands, apart from those
-  that are advised as `:repeat` and are the same as the one before.
+- While the replies fit, you're never off the plan, and never exceed a `max_commands()` that it
+  states.
+- Even if the device breaks its promises, you send only a bounded number of commands, apart from
+  those that are advised as `:repeat` and are the same as the one before.
 - Between one setback and the next, the device can only wait in a passing state a bounded number of
   times, and gets only a bounded number of commands outside those waits.
 
@@ -218,7 +219,8 @@ device keeps its promises, the advice ends at the goal.
 **The budget**
 - A search gets just the budget that you gave, and the work that it counts never goes over that.
 - As it explores, it counts each command that it tries in a state, and each move and drift that it
-  follows. It may go through one command's moves or drifts before it finds that it can't pay for them.
+  follows. It may go through one command's moves or drifts before it finds that it can't pay for
+  them.
 - It only says `:exhausted` after some work didn't fit in what was left.
 
 ### Checked on every call
