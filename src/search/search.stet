@@ -68,7 +68,11 @@ fn explore_with_repeats(
   edit explorer: Explorer,
   edit latest: Stages?,
 ) fails OutOfBudget {
+  claim graph.extends(old graph)
+
   while not explorer.is_over() {
+    invariant graph.extends(old graph)
+
     explorer.take_turn(edit graph)
     if latest is some(stages) and stages.has_route() { continue }
     if (explorer.is_look_due() or explorer.is_over()) and graph.routes()[root] is none {
@@ -114,7 +118,6 @@ fn Explorer.take_turn(edit self, edit graph: Graph) fails OutOfBudget {
   claim graph.extends(old graph)
 
   before = graph.work
-
   if @is_look_due() {
     @best = graph.routes()[root]?.length
     @next_look = 2 * @work + 1
