@@ -177,6 +177,9 @@ pub fn Device.spread(self, take start: Set<S>, commands: [C]) -> Set<S> {
       return reached.union(@names.states)
     }
 
+    // Without this step, showing that only candidates are reached takes the prover's longest
+    // search.
+    prove every to in @followers(state, distinct) { @names.states.has(to) and candidates.has(to) }
     reached.extend(@followers(state, distinct))
     done += 1
   }
