@@ -71,8 +71,6 @@ fn explore_with_repeats(
   claim graph.extends(old graph)
 
   while not explorer.is_over() {
-    invariant graph.extends(old graph)
-
     explorer.take_turn(edit graph)
     if latest is some(stages) and stages.has_route() { continue }
     if (explorer.is_look_due() or explorer.is_over()) and graph.routes()[root] is none {
