@@ -1,10 +1,14 @@
 # Notes
 
 ## Open questions
-- **May a later version break programs, so that promises can be fields of `Description`?** A bad
-  promise needs a refusal of its own, and a new case of `DescriptionError` would stop a `match` on it
-  from compiling. So promises are given beside the description, to `Tracker.with_promises`. For the
-  same reason, a plan that may repeat has its own type and its own advice.
+- **Should a late reply be taken even if a later report may have moved the device?** Going back to
+  when the command was sent would then lose the true state (rule 1). If a wheel at one has `next` time
+  out, and a second `next` is answered, a late ok would put it at two when it's at three. So such a
+  reply is refused. To take it, the tracker would have to keep every later report (against rule 12),
+  or a set of states for each reply that might come, which would slow today's programs' reports.
+- **What if the same command has timed out twice?** A command and a reply don't say which try was
+  answered. Handing one in is taken to say that it answers the most recent, so a driver that can't
+  tell has to drop it.
 
 ## Rules that must always hold
 1. If my description and reports are accurate, the device's true state is in the possible set.
@@ -19,12 +23,19 @@
 8. If the device keeps its promises, my commands arrive and I report each reply, following the advice
    always ends at the goal. I'm never left polling forever.
 9. A plan never states a maximum number of commands that a run could exceed.
+10. A late reply that's taken tells me as much as it would have in time.
+11. A late reply that's refused changes nothing.
+12. However long my driver runs, the tracker's memory doesn't keep growing.
+13. Programs written for an earlier version still compile, and keep their answers. So a public variant
+    never gets a new case.
 
 ## Other rules
 - A plan identifies the state that the device is in when the plan ends. It may have begun in another.
 - A plan supposes that its own commands arrive. If one times out, the driver reports that, and the
   tracker says whether the plan still applies.
 - A late command may arrive in a state that forbids it, even if the driver reports it as gaps.
+- A late reply's contradiction lists the states that were possible when its command was sent, even if
+  it's a later report that the reply doesn't fit.
 - A description needs at least one state and one reply. Listing anything twice is harmless, except
   that a search pays for each copy of a move or a drift.
 - A drift is silent. If a device announces a change by itself, the driver reports that with `:saw`.
