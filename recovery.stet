@@ -22,6 +22,7 @@ pub type Unknown<S, C, R> = description.Unknown<S, C, R>
 
 pub type PromiseError<S, C, R> = promises.PromiseError<S, C, R>
 
+pub type LateReplyError<C> = reports.LateReplyError<C>
 pub type Report<S, C, R> = reports.Report<S, C, R>
 pub type ReportError<S, C, R> = reports.ReportError<S, C, R>
 
@@ -69,10 +70,17 @@ pub type Tracker<S: Key + Copy + Owned, C: Key + Copy + Owned, R: Key + Copy + O
   device: Frozen<Device<S, C, R>>,
   promises: Frozen<Promises<S, C, R>>,
   pub readonly possible: Set<S>,
+  // The most recent timeout, for as long as it's open to an answer.
+  timeout: Timeout<S, C>? = none,
 }
   // Some state is always possible, and the device can't drift out of those that are.
   claim not @possible.is_empty() and @device.is_closed(@possible, [])
+  // These two sets are all that reports can add to, and neither outgrows the description.
   claim @device.names.states.has_all(@possible)
+  claim if @timeout is some(timeout) { @device.names.states.has_all(timeout.sent_from) }
+
+// A command that timed out, and the states that were possible when it was sent.
+data Timeout<S: Key + Copy + Owned, C> { command: C, sent_from: Set<S> }
 
 // Starts with every state possible.
 pub fn Tracker.new(described: Description<S, C, R>) -> Tracker<S, C, R>
@@ -144,11 +152,13 @@ pub fn Tracker.report(edit self, report: Report<S, C, R>) fails ReportError<S, C
   claim if fails { identical(@possible, @device.names.states) }
   claim identical(@device, old @device)
 
-  if reports.first_unknown(@device.names, report) is some(name) {
-    @forget()
-    fail :unknown(name)
+  claim if succeeds and report is :timed_out(command) {
+    identical(@timeout, Timeout { command, sent_from: old @possible })
+  } else {
+    @timeout is none
   }
 
+  @check_names(report)
   after = reports.possible_after(@device, @possible, report)
   if after.is_empty() {
     before = @possible.keys()
@@ -156,7 +166,45 @@ pub fn Tracker.report(edit self, report: Report<S, C, R>) fails ReportError<S, C
     fail :contradiction(before)
   }
 
+  before = replace(edit @possible, after)
+  @timeout = if report is :timed_out(command) {
+    Timeout { command, sent_from: before }
+  } else {
+    none
+  }
+}
+
+// Takes in the reply to the most recent timeout, as if it had come in time.
+//
+// If no timeout of this command is open to an answer, this fails with `:refused` and changes
+// nothing. Its other failures are those of `report`, and make every state possible.
+pub fn Tracker.report_late(edit self, command: C, reply: R)
+    fails ReportError<S, C, R> | LateReplyError<C> {
+  claim never panics
+  claim terminates
+
+  spec is_described =
+    (old @device).names.commands.has(command) and (old @device).names.replies.has(reply)
+  claim (fails :unknown(_)) == not is_described
+  claim (fails :refused(_)) == (is_described and not (old self).awaits(command))
+  claim if fails :refused(_) { identical(self, old self) } else { @timeout is none }
+  claim if fails :unknown(_) | :contradiction(_) { identical(@possible, @device.names.states) }
+  claim identical(@device, old @device) and identical(@promises, old @promises)
+
+  report: Report<S, C, R> = :replied(command, reply)
+  @check_names(report)
+  timeout = @timeout else fail LateReplyError.refused(command)
+  if timeout.command != command { fail LateReplyError.refused(command) }
+
+  after = reports.possible_after(@device, timeout.sent_from, report)
+  if after.is_empty() {
+    before = timeout.sent_from.keys()
+    @forget()
+    fail ReportError<S, C, R>.contradiction(before)
+  }
+
   @possible = after
+  @timeout = none
 }
 
 // Makes every state possible again, as after a power cut or a repair.
@@ -164,8 +212,10 @@ pub fn Tracker.forget(edit self) {
   claim never panics
   claim terminates
   claim identical(@possible, @device.names.states) and identical(@device, old @device)
+  claim @timeout is none
 
   @possible = @device.names.states
+  @timeout = none
 }
 
 // The device's state, if only one is possible.
@@ -312,10 +362,22 @@ pub fn Tracker.advise_retry(self, plan: RetryPlan<S, C, R>) -> RetryAdvice<C> {
   if plan.steps[position].is_repeat { :repeat(command) } else { :send(command) }
 }
 
+fn Tracker.check_names(edit self, report: Report<S, C, R>) fails ReportError<S, C, R> {
+  if reports.first_unknown(@device.names, report) is some(name) {
+    @forget()
+    fail :unknown(name)
+  }
+}
+
 fn Tracker.check_goal(self, goal: Goal<S>) fails Unknown<S, C, R> {
   if goal is :reach(states) and @device.names.first_unknown(states, [], []) is some(name) {
     fail name
   }
+}
+
+// Whether a timeout of this command is open to an answer.
+pub spec fn Tracker.awaits(self, command: C) -> Bool {
+  @timeout is some(timeout) and timeout.command == command
 }
 
 // Whether each state that the goal names is described.
