@@ -152,8 +152,11 @@ pub fn Tracker.report(edit self, report: Report<S, C, R>) fails ReportError<S, C
   claim if fails { identical(@possible, @device.names.states) }
   claim identical(@device, old @device)
 
+  // A timeout stays open to an answer for just as long as later reports only rule states out.
   claim if succeeds and report is :timed_out(command) {
     identical(@timeout, Timeout { command, sent_from: old @possible })
+  } else if succeeds and reports.narrows(@device, old @possible, report, @possible) {
+    identical(@timeout, old @timeout)
   } else {
     @timeout is none
   }
@@ -167,14 +170,17 @@ pub fn Tracker.report(edit self, report: Report<S, C, R>) fails ReportError<S, C
   }
 
   before = replace(edit @possible, after)
-  @timeout = if report is :timed_out(command) {
-    Timeout { command, sent_from: before }
-  } else {
-    none
+  if report is :timed_out(command) {
+    @timeout = Timeout { command, sent_from: before }
+  } else if @timeout is not none
+      and not reports.only_rules_out(@device, before, report, @possible) {
+    // To go back past this report could lose the true state.
+    @timeout = none
   }
 }
 
-// Takes in the reply to the most recent timeout, as if it had come in time.
+// Takes in the reply to the most recent timeout, as if it had come in time. A timeout is open to
+// one answer, until `forget`, a report that fails, or one that does more than rule states out.
 //
 // If no timeout of this command is open to an answer, this fails with `:refused` and changes
 // nothing. Its other failures are those of `report`, and make every state possible.
@@ -196,7 +202,8 @@ pub fn Tracker.report_late(edit self, command: C, reply: R)
   timeout = @timeout else fail LateReplyError.refused(command)
   if timeout.command != command { fail LateReplyError.refused(command) }
 
-  after = reports.possible_after(@device, timeout.sent_from, report)
+  // What later reports have ruled out stays ruled out.
+  after = reports.possible_after(@device, timeout.sent_from, report).intersection(@possible)
   if after.is_empty() {
     before = timeout.sent_from.keys()
     @forget()

@@ -141,6 +141,20 @@ fn Device.landings(self, from: S, command: C, replies: Set<R>) -> List<S> {
   @moves_from(from, command).filter(move => replies.has(move.reply)).map(move => move.to)
 }
 
+// Whether the command leaves each of these states as it is, if it gives one of these replies.
+pub fn Device.stays(self, states: Set<S>, command: C, replies: Set<R>) -> Bool {
+  claim result == every from in states {
+    every to: S {
+      if @can_lead(from, command, replies, to) { to == from }
+    }
+  }
+
+  replies.is_empty() or states.all(from => {
+    if @is_unpredictable(from, command) { return @names.states.all(to => to == from) }
+    @moves_from(from, command).all(move => move.to == from or not replies.has(move.reply))
+  })
+}
+
 // These states, and all that can be reached from them by drifting and by any run of these commands.
 pub fn Device.spread(self, take start: Set<S>, commands: [C]) -> Set<S> {
   claim result.has_all(old start) and @is_closed(result, commands)

@@ -117,6 +117,28 @@ fn explained<S: Key + Copy + Owned, C: Key + Copy + Owned, R: Key + Copy + Owned
   }
 }
 
+// Whether the report did nothing but rule out the states that aren't in `after`. The event can't
+// have moved the device, and no drift leads back to a state that it ruled out.
+pub fn only_rules_out<S: Key + Copy + Owned, C: Key + Copy + Owned, R: Key + Copy + Owned>(
+  device: Device<S, C, R>,
+  before: Set<S>,
+  report: Report<S, C, R>,
+  after: Set<S>,
+) -> Bool {
+  claim result == narrows(device, before, report, after)
+
+  has_stayed = match report {
+    :replied(command, reply) => device.stays(before, command, Set.of([reply]))
+    :garbled(command, replies) => device.stays(before, command, Set.of(replies))
+    :delivered(command) | :timed_out(command) => device.stays(before, command, device.names.replies)
+    :gap(commands) =>
+      Set.of(commands).all(command => device.stays(before, command, device.names.replies))
+    :saw(_) => true
+  }
+
+  has_stayed and explained(device, before, report).has_all(after)
+}
+
 // The claims are written in terms of these definitions.
 
 // Whether the report could be true of a device that went from one state to another.
@@ -159,4 +181,29 @@ pub spec fn covers<S: Key + Copy + Owned, C: Key + Copy + Owned, R: Key + Copy +
       if explains(device, report, from, to) { after.has(to) }
     }
   }) and device.is_closed(after, if report is :gap(commands) { commands } else { [] })
+}
+
+// Whether nothing that the report allows for can move the device, and it fits each state in
+// `after`.
+pub spec fn narrows<S: Key + Copy + Owned, C: Key + Copy + Owned, R: Key + Copy + Owned>(
+  device: Device<S, C, R>,
+  before: Set<S>,
+  report: Report<S, C, R>,
+  after: Set<S>,
+) -> Bool {
+  (every from in before {
+    every to: S {
+      if explains(device, report, from, to) { to == from }
+    }
+  })
+    and (if report is :gap(commands) {
+      every command in commands {
+        every from in before {
+          every to: S {
+            if device.can_lead(from, command, device.names.replies, to) { to == from }
+          }
+        }
+      }
+    })
+    and every state in after { before.has(state) and explains(device, report, state, state) }
 }

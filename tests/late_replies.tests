@@ -101,6 +101,44 @@ test "a late reply with a name that isn't described fails, and leaves every stat
   expect is_among(tracker, positions)
 }
 
+test "a late reply is taken after reports that can't have moved the device" {
+  report: TextReport = each(
+    :replied("next", "jammed"),
+    :garbled("where", ["one", "two"]),
+    :delivered("where"),
+    :gap(["where"]),
+    :saw(positions),
+  )
+
+  var tracker = wheel_after([:timed_out("next")])
+  for _ in 0..1_000 { tracker.report(report) }
+  expect is_among(tracker, ["one", "two"])
+  tracker.report_late("next", "ok")
+  expect tracker.state() == "two"
+}
+
+test "a late reply doesn't bring back a state that a later report ruled out" {
+  var tracker = wheel_after([:timed_out("next"), :timed_out("next"), :saw(["one", "two"])])
+  tracker.report_late("next", "ok")
+  expect tracker.state() == "two"
+}
+
+test "a late reply that doesn't fit a later report is a contradiction" {
+  var tracker = wheel_after([:timed_out("next"), :replied("where", "two")])
+  expect tracker.report_late("next", "jammed") fails :contradiction(["one"])
+  expect is_among(tracker, positions)
+}
+
+// Ready is possible again, but not by way of this reply, so taking it would wrongly rule out
+// homing.
+test "a late reply is refused once the device may have drifted to a state that was ruled out" {
+  var tracker = axis().seen(["homing"])
+  tracker.report(:timed_out("status"))
+  tracker.report(:saw(["homing"]))
+  expect tracker.report_late("status", "ready") fails :refused("status")
+  expect is_among(tracker, ["homing", "ready"])
+}
+
 test "a late reply is refused once a later command may have moved the device" {
   report: TextReport = each(
     :replied("next", "ok"),
