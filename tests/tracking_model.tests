@@ -92,3 +92,82 @@ test "a command that may arrive late is covered by a gap after each report" (see
     expect tracker.possible.has(device.state)
   }
 }
+
+// The model keeps every report since the last failure, and runs them all again.
+fn replayed(machine: Machine, history: [Report<Int, Int, Int>]) -> List<Int> {
+  var states = copy machine.states
+  for report in history { states = model.after(machine, states, report) }
+  states
+}
+
+// Whether each report after this place in the history left each state as it was, or ruled it out.
+fn is_still_since(machine: Machine, history: [Report<Int, Int, Int>], at: Int) -> Bool {
+  driftless = Machine { ..machine, drifts: [] }
+  var before = replayed(machine, history[..at + 1])
+  for report in history[at + 1..] {
+    after = model.after(machine, before, report)
+    for state in before {
+      if model.after(driftless, [state], report) != after.filter(to => to == state) { return false }
+    }
+
+    before = after
+  }
+
+  true
+}
+
+test "a late reply gives what the model does with that reply in place of the timeout" (seed: u32) {
+  var rng = random.new(seed)
+  machine = model.random_machine(edit rng)
+  var tracker = Tracker.new(machine), history = List<Report<Int, Int, Int>>()
+  var unanswered: Int? = none
+  for _ in 0..60 {
+    command = one_of(edit rng, machine.commands)
+    reply = one_of(edit rng, machine.replies)
+    var has_failed = false
+    if rng.below(3) > 0 {
+      report = if rng.below(3) > 0 { any_report(edit rng, machine) } else { :timed_out(command) }
+      tracker.report(report) catch :contradiction(_) { has_failed = true }
+      if report is :timed_out(_) { unanswered = history.size }
+      history.push(report)
+    } else if unanswered is some(at)
+        and history[at] == :timed_out(command)
+        and is_still_since(machine, history, at) {
+      tracker.report_late(command, reply) catch :contradiction(states) {
+        expect states.sorted() == replayed(machine, history[..at])
+        has_failed = true
+      }
+
+      history[at] = :replied(command, reply)
+      unanswered = none
+    } else {
+      expect tracker.report_late(command, reply) fails :refused(named) and named == command
+    }
+
+    expect has_failed == replayed(machine, history).is_empty()
+    if has_failed { (history, unanswered) = ([], none) }
+    expect tracker.possible.keys().sorted() == replayed(machine, history)
+  }
+}
+
+test "a true late reply never rules out the true state, whatever came before it" (seed: u32) {
+  var rng = random.new(seed)
+  machine = model.random_machine(edit rng)
+  var tracker = Tracker.new(machine)
+  var device = Simulated { machine, state: one_of(edit rng, machine.states) }
+  for _ in 0..30 {
+    command = one_of(edit rng, machine.commands)
+    reply = device.receive(edit rng, command)
+    tracker.report(:timed_out(command))
+    overtaking = rng.below(3)
+    for _ in 0..overtaking {
+      // After a second timeout of the command, the reply would be to the wrong try.
+      report = true_report(edit rng, edit device)
+      tracker.report(if report == :timed_out(command) { :gap([command]) } else { report })
+      device.drift(edit rng)
+    }
+
+    tracker.report_late(command, reply) catch :refused(_) { expect overtaking > 0 }
+    expect tracker.possible.has(device.state)
+  }
+}
