@@ -141,17 +141,20 @@ fn Device.landings(self, from: S, command: C, replies: Set<R>) -> List<S> {
   @moves_from(from, command).filter(move => replies.has(move.reply)).map(move => move.to)
 }
 
-// Whether the command leaves each of these states as it is, if it gives one of these replies.
-pub fn Device.stays(self, states: Set<S>, command: C, replies: Set<R>) -> Bool {
-  claim result == every from in states {
-    every to: S {
-      if @can_lead(from, command, replies, to) { to == from }
-    }
-  }
-
-  replies.is_empty() or states.all(from => {
-    if @is_unpredictable(from, command) { return @names.states.all(to => to == from) }
-    @moves_from(from, command).all(move => move.to == from or not replies.has(move.reply))
+// Whether the command leaves each state in `before` as it is if its reply `fits`, and can give such
+// a reply in each of them that's `kept`. Some reply has to fit.
+pub fn Device.only_sifts(
+  self,
+  before: Set<S>,
+  command: C,
+  kept: Set<S>,
+  fits: pure fn(R) -> Bool,
+) -> Bool {
+  before.all(from => {
+    moves = @moves_from(from, command)
+    if moves.is_empty() { return @names.states.all(to => to == from) }  // It may go anywhere.
+    moves.all(move => move.to == from or not fits(move.reply))
+      and (moves.any(move => fits(move.reply)) or not kept.has(from))
   })
 }
 

@@ -125,18 +125,24 @@ pub fn only_rules_out<S: Key + Copy + Owned, C: Key + Copy + Owned, R: Key + Cop
   report: Report<S, C, R>,
   after: Set<S>,
 ) -> Bool {
+  proved require fits(device, before, report)
   claim result == narrows(device, before, report, after)
 
-  has_stayed = match report {
-    :replied(command, reply) => device.stays(before, command, Set.of([reply]))
-    :garbled(command, replies) => device.stays(before, command, Set.of(replies))
-    :delivered(command) | :timed_out(command) => device.stays(before, command, device.names.replies)
+  match report {
+    :replied(command, heard) => device.only_sifts(before, command, after, reply => reply == heard)
+    :garbled(command, replies) => {
+      heard = Set.of(replies)
+      device.only_sifts(before, command, after, reply => heard.has(reply))
+    }
+    :delivered(command) | :timed_out(command) =>
+      device.only_sifts(before, command, after, _ => true)
     :gap(commands) =>
-      Set.of(commands).all(command => device.stays(before, command, device.names.replies))
-    :saw(_) => true
+      Set.of(commands).all(command => device.only_sifts(before, command, after, _ => true))
+    :saw(states) => {
+      seen = Set.of(states)
+      after.all(state => seen.has(state) or not before.has(state))
+    }
   }
-
-  has_stayed and explained(device, before, report).has_all(after)
 }
 
 // The claims are written in terms of these definitions.
@@ -183,8 +189,8 @@ pub spec fn covers<S: Key + Copy + Owned, C: Key + Copy + Owned, R: Key + Copy +
   }) and device.is_closed(after, if report is :gap(commands) { commands } else { [] })
 }
 
-// Whether nothing that the report allows for can move the device, and it fits each state in
-// `after`.
+// Whether nothing that the report allows for can move the device, and it fits each state that's
+// still possible after it.
 pub spec fn narrows<S: Key + Copy + Owned, C: Key + Copy + Owned, R: Key + Copy + Owned>(
   device: Device<S, C, R>,
   before: Set<S>,
@@ -205,5 +211,7 @@ pub spec fn narrows<S: Key + Copy + Owned, C: Key + Copy + Owned, R: Key + Copy 
         }
       }
     })
-    and every state in after { before.has(state) and explains(device, report, state, state) }
+    and every state in before {
+      if after.has(state) { explains(device, report, state, state) }
+    }
 }
