@@ -197,6 +197,19 @@ pub fn Tracker.report_late(edit self, command: C, reply: R)
   claim if fails :unknown(_) | :contradiction(_) { identical(@possible, @device.names.states) }
   claim identical(@device, old @device) and identical(@promises, old @promises)
 
+  // It leaves the states that it would have in time, apart from any that have been ruled out since.
+  claim if is_described and old @timeout is some(timeout) and timeout.command == command {
+    in_time = reports.possible_after(@device, timeout.sent_from, :replied(command, reply))
+    if succeeds {
+      every state: S {
+        @possible.has(state) == (in_time.has(state) and (old @possible).has(state))
+      }
+    } else {
+      (fails :contradiction(states) and states == timeout.sent_from.keys())
+        and not in_time.has_any(old @possible)
+    }
+  }
+
   report: Report<S, C, R> = :replied(command, reply)
   @check_names(report)
   timeout = @timeout else fail LateReplyError.refused(command)
