@@ -22,7 +22,7 @@ pub type Unknown<S, C, R> = description.Unknown<S, C, R>
 
 pub type PromiseError<S, C, R> = promises.PromiseError<S, C, R>
 
-pub type LateReplyError<C> = reports.LateReplyError<C>
+pub type LateReplyError = reports.LateReplyError
 pub type Report<S, C, R> = reports.Report<S, C, R>
 pub type ReportError<S, C, R> = reports.ReportError<S, C, R>
 
@@ -185,15 +185,15 @@ pub fn Tracker.report(edit self, report: Report<S, C, R>) fails ReportError<S, C
 // If no timeout of this command is open to an answer, this fails with `:refused` and changes
 // nothing. Its other failures are those of `report`, and make every state possible.
 pub fn Tracker.report_late(edit self, command: C, reply: R)
-    fails ReportError<S, C, R> | LateReplyError<C> {
+    fails ReportError<S, C, R> | LateReplyError {
   claim never panics
   claim terminates
 
   spec is_described =
     (old @device).names.commands.has(command) and (old @device).names.replies.has(reply)
   claim (fails :unknown(_)) == not is_described
-  claim (fails :refused(_)) == (is_described and not (old self).awaits(command))
-  claim if fails :refused(_) { identical(self, old self) } else { @timeout is none }
+  claim (fails :refused) == (is_described and not (old self).awaits(command))
+  claim if fails :refused { identical(self, old self) } else { @timeout is none }
   claim if fails :unknown(_) | :contradiction(_) { identical(@possible, @device.names.states) }
   claim identical(@device, old @device) and identical(@promises, old @promises)
 
@@ -212,8 +212,8 @@ pub fn Tracker.report_late(edit self, command: C, reply: R)
 
   report: Report<S, C, R> = :replied(command, reply)
   @check_names(report)
-  timeout = @timeout else fail LateReplyError.refused(command)
-  if timeout.command != command { fail LateReplyError.refused(command) }
+  timeout = @timeout else fail LateReplyError.refused
+  if timeout.command != command { fail LateReplyError.refused }
 
   // What later reports have ruled out stays ruled out.
   after = reports.possible_after(@device, timeout.sent_from, report).intersection(@possible)

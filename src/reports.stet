@@ -46,13 +46,10 @@ ReportError<S: Shown, C: Shown, R: Shown> is Shown {
 
 // No timeout of this command is open to an answer. It's apart from `ReportError`, since a new case
 // there would stop a program's `match` from compiling.
-pub type LateReplyError<C> = | refused(C)
+pub type LateReplyError = | refused
 
-LateReplyError<C: Shown> is Shown {
-  fn text(self) -> Text {
-    :refused(command) = self
-    "no timeout of {command} is open to an answer"
-  }
+LateReplyError is Shown {
+  fn text(self) -> Text { "no timeout of that command is open to an answer" }
 }
 
 pub fn first_unknown<S: Key + Copy + Owned, C: Key + Copy + Owned, R: Key + Copy + Owned>(

@@ -51,11 +51,11 @@ test "a plan that a timeout upset applies again after the late reply" {
 
 test "a late reply needs a timeout, which it can only answer once" {
   var tracker = wheel_after([])
-  expect tracker.report_late("next", "ok") fails :refused("next")
+  expect tracker.report_late("next", "ok") fails :refused
   expect tracker.state() == "one"
   tracker.report(:timed_out("next"))
   tracker.report_late("next", "ok")
-  expect tracker.report_late("next", "ok") fails :refused("next")
+  expect tracker.report_late("next", "ok") fails :refused
   expect tracker.state() == "two"
 }
 
@@ -63,7 +63,7 @@ test "a late reply to another command is refused, and leaves the timeout open" {
   var tracker = wheel_after([:timed_out("next")])
 
   // `where` can't answer ok, but a refusal comes before a contradiction.
-  expect tracker.report_late("where", each("two", "ok")) fails :refused("where")
+  expect tracker.report_late("where", each("two", "ok")) fails :refused
   expect is_among(tracker, ["one", "two"])
   tracker.report_late("next", "ok")
   expect tracker.state() == "two"
@@ -71,17 +71,17 @@ test "a late reply to another command is refused, and leaves the timeout open" {
 
 test "only the most recent timeout can be answered" {
   var tracker = wheel_after([:timed_out("next"), :timed_out("where")])
-  expect tracker.report_late("next", "ok") fails :refused("next")
+  expect tracker.report_late("next", "ok") fails :refused
   tracker.report_late("where", "two")
   expect tracker.state() == "two"
-  expect tracker.report_late("next", "ok") fails :refused("next")
+  expect tracker.report_late("next", "ok") fails :refused
 }
 
 test "if a command has timed out twice, a late reply answers the second try" {
   var tracker = wheel_after([:timed_out("next"), :timed_out("next")])
   tracker.report_late("next", "ok")
   expect is_among(tracker, ["two", "three"])
-  expect tracker.report_late("next", "ok") fails :refused("next")
+  expect tracker.report_late("next", "ok") fails :refused
 }
 
 test "a late reply that couldn't have been given fails, and leaves every state possible" {
@@ -135,7 +135,7 @@ test "a late reply is refused once the device may have drifted to a state that w
   var tracker = axis().seen(["homing"])
   tracker.report(:timed_out("status"))
   tracker.report(:saw(["homing"]))
-  expect tracker.report_late("status", "ready") fails :refused("status")
+  expect tracker.report_late("status", "ready") fails :refused
   expect is_among(tracker, ["homing", "ready"])
 }
 
@@ -149,7 +149,7 @@ test "a late reply is refused once a later command may have moved the device" {
 
   var tracker = wheel_after([:timed_out("next"), report])
   before = tracker.possible
-  expect tracker.report_late("next", "ok") fails :refused("next")
+  expect tracker.report_late("next", "ok") fails :refused
   expect tracker.possible == before and before.has("three")
 }
 
@@ -163,12 +163,12 @@ test "a late reply doesn't bring back what was forgotten" {
     else => expect tracker.report_late("next", "five") fails :unknown(_)
   }
 
-  expect tracker.report_late("next", "ok") fails :refused("next")
+  expect tracker.report_late("next", "ok") fails :refused
   expect is_among(tracker, positions)
 }
 
-test "a refusal names its command" {
+test "a refusal says why" {
   var tracker = wheel_after([]), message = ""
   tracker.report_late("next", "ok") catch error { message = "{error}" }
-  expect message == "no timeout of next is open to an answer"
+  expect message == "no timeout of that command is open to an answer"
 }

@@ -141,7 +141,7 @@ test "a late reply gives what the model does with that reply in place of the tim
       history[at] = :replied(command, reply)
       unanswered = none
     } else {
-      expect tracker.report_late(command, reply) fails :refused(named) and named == command
+      expect tracker.report_late(command, reply) fails :refused
     }
 
     expect has_failed == replayed(machine, history).is_empty()
@@ -167,7 +167,7 @@ test "a true late reply never rules out the true state, whatever came before it"
       device.drift(edit rng)
     }
 
-    tracker.report_late(command, reply) catch :refused(_) { expect overtaking > 0 }
+    tracker.report_late(command, reply) catch :refused { expect overtaking > 0 }
     expect tracker.possible.has(device.state)
   }
 }
