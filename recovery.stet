@@ -2,7 +2,7 @@
 
 pub module
 
-part proofs/following, proofs/retrying, proofs/searching, proofs/tracking
+part proofs/following, proofs/late, proofs/retrying, proofs/searching, proofs/tracking
 
 import ./src/description
 import ./src/device { Device }
