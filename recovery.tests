@@ -13,6 +13,7 @@ test "the law about whole runs allows for each kind of event" {
     (0, :unwatched([], [7]), 0),
     (0, :unwatched([:moved(on), :drifted(off), :moved(on)], [7]), 1),
     (1, :seen_among([0, 1]), 1),
+    (1, :reply_turned_up(7, 8), 1),
   )
 
   expect state_after(lamp, from, event) == to
