@@ -4,8 +4,11 @@
 - **Should a late reply be taken even if a later report may have moved the device?** Going back to
   when the command was sent would then lose the true state (rule 1). If a wheel at one has `next` time
   out, and a second `next` is answered, a late ok would put it at two when it's at three. So such a
-  reply is refused. To take it, the tracker would have to keep every later report (against rule 12),
-  or a set of states for each reply that might come, which would slow today's programs' reports.
+  reply is refused, as README.md sets out. To take it, the tracker would have to keep every later
+  report (against rule 12), or a set of states for each reply that might come. That would multiply
+  the cost of reports after a timeout by the number of replies, even in today's programs. The same
+  goes for a reply after the device may have drifted to a state that a later report ruled out, where
+  going back would break rules 3 and 10.
 - **What if the same command has timed out twice?** A command and a reply don't say which try was
   answered. Handing one in is taken to say that it answers the most recent, so a driver that can't
   tell has to drop it.

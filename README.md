@@ -67,6 +67,66 @@ the next report. For as long as a command may still arrive, follow each report w
 A report that fits no possible state fails with `:contradiction`, and one with a name that isn't
 described fails with `:unknown`. Every state is then possible again, as it is after `forget()`.
 
+## Late replies
+If a reply turns up after you've reported `:timed_out(command)`, hand it in with
+`report_late(command, reply)`, since `:replied` would count the command twice. The possible states
+become what they'd be if it had come in time, so a plan that the timeout upset may apply again.
+
+```stet
+import local/recovery { Description, LateReplyError, Move, Tracker }
+
+type Command = | next
+type Reply = ok | jammed
+
+fn main() {
+  positions: List<Int> = [1, 2, 3, 4]
+  var wheel = Tracker.new(Description<Int, Command, Reply> {
+    states: positions,
+    commands: Command.all,
+    replies: Reply.all,
+    moves: positions.flat_map(from => [
+      Move { from, command: Command.next, reply: Reply.ok, to: from % 4 + 1 },
+      Move { from, command: Command.next, reply: Reply.jammed, to: from },
+    ]),
+  })
+
+  wheel.report(:saw([1]))
+  wheel.report(:timed_out(:next))  // It's at 1 or 2 now.
+
+  // The reply turns up, and then a stray copy of it does.
+  for _ in 0..2 {
+    wheel.report_late(:next, :ok) catch LateReplyError.refused { Console.print("Dropped it.") }
+    Console.print("It's at {wheel.possible.keys()}.")
+  }
+}
+```
+```text
+It's at [2].
+Dropped it.
+It's at [2].
+```
+The failures are checked in this order. The first and the last are `ReportError`s, as in any report.
+
+| Failure | When | Afterward |
+|-|-|-|
+| `:unknown` | The command or the reply isn't described. | Every state is possible. |
+| `LateReplyError.refused` | No timeout of that command is open to an answer. | Nothing has changed, so just drop the reply. |
+| `:contradiction` | The command couldn't have given that reply, going by what you reported before and since. | Every state is possible. |
+
+Only the most recent timeout is open to an answer. It's closed, so that **a late reply is refused**,
+once any of these has happened:
+- It has been answered.
+- You've called `forget()`, or a report or a late reply has made every state possible by failing.
+- You've reported a command that may have changed the state, even in a gap. So hand in a late reply
+  as soon as it comes, before you report the next command's.
+- A report has ruled out a state that the device may then have drifted to, as when an axis says that
+  it's still homing, and so may be ready by now.
+
+Any other report leaves it open, such as the reply to a query on a device with no drifts.
+
+**If a command has timed out more than once, the reply has to be to the last try.** The tracker can't
+tell, and a reply to an earlier one could rule out the true state. If you can't tell either, drop it.
+
 ## Finding a way forward
 The goal is `:identify`, which ends with just one state possible, or `:reach(states)`.
 - `find_sequence(goal, budget)` looks for a fixed list of `commands`, which needs no replies.
@@ -180,9 +240,9 @@ devices of 1,000 states whose commands may all need retrying (bench/main.stet).
 
 ## What's proved
 These hold if the description and the reports are accurate. The proofs are checked for Ints, and the
-code is the same for other types. `Tracker.new`, `with_promises`, `report`, `forget`, `state`,
-`is_safe`, `advise` and `advise_retry` always end, and never panic. That isn't proved of a search, so
-what's said of one is about calls that return.
+code is the same for other types. `Tracker.new`, `with_promises`, `report`, `report_late`, `forget`,
+`state`, `is_safe`, `advise` and `advise_retry` always end, and never panic. That isn't proved of a
+search, so what's said of one is about calls that return.
 
 **Tracking**
 - A description is accepted just when it has a state and a reply, lists every name that it uses, and
@@ -197,6 +257,16 @@ what's said of one is about calls that return.
   and `is_safe` never allows one. `advise` says `:done` just when the goal is met. Until then, with
   a plan for this device, it says `:off_plan` just when no step allows for all the possible states.
   All of that holds of `advise_retry` too, however long a repeat has gone on.
+
+**Late replies**
+- One that's taken leaves just the states that it would have in time, whatever you've reported since.
+  It's only a contradiction if it or one of those reports would have failed then.
+- It's refused just when its names are described and no timeout of its command is open, as set out
+  above. A refusal changes nothing, and the other two failures make every state possible.
+- In a run of true reports, the real reply to the most recent timeout is either taken or refused, and
+  never rules out the true state. Nor does a stray reply to another command, if it's described.
+- Apart from its description and promises, a tracker holds at most one command and two sets of
+  described states, however long it runs.
 
 **Following a way** that was found for the current states, if each command arrives once:
 - If you report each reply, and it fits, you're never off a plan, and need at most `max_commands()`.
