@@ -76,7 +76,6 @@ fn report_to_both(
   spec wide = late.possible
   spec narrow = prompt.possible
   late.report(report) catch _ {}
-  proof narrowing_stays_within(late.device, wide, report, late.possible, wide)
   proof narrowing_stays_within(late.device, wide, report, late.possible, narrow)
   prove if late.timeout is not none and wide.has_all(narrow) {
     reports.covers(late.device, narrow, report, late.possible) and every state in narrow {

@@ -178,7 +178,11 @@ pub fn Device.spread(self, take start: Set<S>, commands: [C]) -> Set<S> {
   var reached = start, done = 0
   while done < reached.size {
     decreases candidates.size - done
+
+    // So `reached` is never larger than `candidates`.
     invariant every state in reached { candidates.has(state) }
+
+    // States are only ever added.
     invariant 0 <= done <= reached.size and reached.has_all(old start)
     invariant @is_forced(old start, commands, reached)
     invariant every at in 0..done {
