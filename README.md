@@ -239,10 +239,16 @@ axes as one device of 64 states need about 15,000 units. The default budget foun
 devices of 1,000 states whose commands may all need retrying (bench/main.stet).
 
 ## What's proved
-These hold if the description and the reports are accurate. The proofs are checked for Ints, and the
-code is the same for other types. `Tracker.new`, `with_promises`, `report`, `report_late`, `forget`,
-`state`, `is_safe`, `advise` and `advise_retry` always end, and never panic. That isn't proved of a
-search, so what's said of one is about calls that return.
+These hold if the description and the reports are accurate. Two mistakes are easy to make, and either
+can rule out the true state without a warning:
+- A command that you reported as timed out arrives after your next report, with no gap to cover it.
+- You hand in a late reply that names the open timeout's command, but answers an earlier try. That
+  includes a stray copy of a reply that came in time.
+
+The proofs are checked for Ints, and the code is the same for other types. `Tracker.new`,
+`with_promises`, `report`, `report_late`, `forget`, `state`, `is_safe`, `advise` and `advise_retry`
+always end, and never panic. That isn't proved of a search, so what's said of one is about calls that
+return.
 
 **Tracking**
 - A description is accepted just when it has a state and a reply, lists every name that it uses, and
@@ -253,38 +259,42 @@ search, so what's said of one is about calls that return.
 - While the device makes only its described moves and drifts, no run of true reports, of any of the
   six kinds, fails or rules out its true state.
 - `state()` names a state just when no other is possible, so in such a run it's the true one.
-- `advise` never suggests a command that isn't described or that's forbidden in a possible state,
-  and `is_safe` never allows one. `advise` says `:done` just when the goal is met. Until then, with
-  a plan for this device, it says `:off_plan` just when no step allows for all the possible states.
-  All of that holds of `advise_retry` too, however long a repeat has gone on.
+
+**Advice,** from `advise` or `advise_retry`, however long a repeat has gone on:
+- It never suggests a command that isn't described or that's forbidden in a possible state, and
+  `is_safe` never allows one.
+- It says `:done` just when the goal is met. Until then, with a plan for this device, it says
+  `:off_plan` just when no step allows for all the possible states.
 
 **Late replies**
-- One that's taken leaves just the states that it would have in time, whatever you've reported since.
-  It's only a contradiction if it or one of those reports would have failed then.
+- One that's taken leaves the same possible states as if it had come in time, even if you've made
+  other reports since. It's only a contradiction if, had it come in time, it or one of those reports
+  would have failed.
 - It's refused just when its names are described and no timeout of its command is open, as set out
   above. A refusal changes nothing, and the other two failures make every state possible.
 - In a run of true reports, the real reply to the most recent timeout is either taken or refused, and
-  never rules out the true state. Nor does a stray reply to another command, if it's described.
+  never rules out the true state. Nor does a stray reply to a different command.
 - Apart from its description and promises, a tracker holds at most one command and two sets of
   described states, however long it runs.
 
-**Following a way** that was found for the current states, if each command arrives once:
-- If you report each reply, and it fits, you're never off a plan, and need at most `max_commands()`.
+**Following a plan or a sequence** that was found for the current states, if each command arrives
+once:
+- If you report each reply, you're never off a plan, and send at most `max_commands()` commands.
 - The same holds of `sequence.plan` whichever replies are garbled or missed.
 - If you just send a sequence's `commands`, none is forbidden when it arrives, and the device ends
   among `final_states()`, which meet the goal.
 
 **Following a plan that may repeat,** found for the current states, if each command arrives once and
 you report each reply:
-- While the replies fit, you're never off the plan, and never exceed a `max_commands()` that it
-  states.
-- Even if the device breaks its promises, you send only a bounded number of commands, apart from
-  those that are advised as `:repeat` and are the same as the one before.
-- Between one setback and the next, the device can only wait in a passing state a bounded number of
-  times, and gets only a bounded number of commands outside those waits.
+- You're never off the plan, and never exceed a `max_commands()` that it states.
+- Even if the device breaks its promises, the advice can only go on forever by saying `:repeat` of
+  one and the same command.
+- It can only go on forever if the device makes endless setbacks, or stays in one passing state for
+  good.
 
-So a run could only go on forever with endless setbacks of one command, or one endless wait. If the
-device keeps its promises, the advice ends at the goal.
+So if the device keeps its promises, the advice ends at the goal. What the prover checks is a limit
+on everything else that a run can do. The step from there to "it ends" is argued by hand, in
+proofs/retrying.stet.
 
 **The budget**
 - A search gets just the budget that you gave, and the work that it counts never goes over that.
@@ -298,12 +308,14 @@ These two verdicts are only returned after a proved check. If a bug in the searc
 call would panic.
 - `:found`: each command is allowed in every state that's possible by then, and every branch ends at
   the goal. Each repeat ends as described above.
-- `:impossible`: whichever safe commands are sent, the device can reply so that the goal is never
-  sure to be met. It's proved that there's then no plan of any length (for `find_sequence`, no
-  sequence), so no budget would find one. For `find_retry_plan`, the device can do so while keeping
-  its promises, and it's proved that no plan with repeats would pass the check for `:found`.
+- `:impossible`: no way of the kind that you asked for, however long, would pass the check for
+  `:found`, so no budget would find one. **A way of another kind may still work.** There may be a
+  plan where there's no sequence, and a plan that repeats where `find_plan` has none. Even if
+  `find_retry_plan` says `:impossible`, a loop of two commands may be sure to work, such as asking
+  "is it done?" and "has it failed?" in turn.
 
 ### Only tested
+For `find_plan` and `find_sequence`:
 - That the search passes those checks, that it gives an answer once the budget can pay for every set
   of states that it could reach, and that it counts no more work than it does.
 - That `is_shortest` is right.
@@ -317,4 +329,7 @@ budget is only measured, apart from two tests of cases where time once wasn't.
 
 For `find_retry_plan`, the verdict, `is_shortest`, the choice of a plan without repeats, the marking
 of repeats and the advice after a timeout or a gap are compared with a model on random devices of up
-to six states. That looking for repeats pays for all its work is only tested, on a few devices.
+to six states. On those, it's also tested that a larger budget never gives a worse answer. That
+looking for repeats pays for all its work is only tested, on a few devices. Nothing is proved about
+how much budget it needs, which can be far more than it takes to visit every set of states (see
+REVIEWS.md).
