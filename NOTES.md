@@ -1,20 +1,11 @@
 # Notes
 
 ## Open questions
-- **Should a late reply be taken even if a later report may have moved the device?** Going back to
-  when the command was sent would then lose the true state (rule 1). If a wheel at one has `next` time
-  out, and a second `next` is answered, a late ok would put it at two when it's at three. So such a
-  reply is refused, as README.md sets out. To take it, the tracker would have to keep every later
-  report (against rule 12), or a set of states for each reply that might come. That would multiply
-  the cost of reports after a timeout by the number of replies, even in today's programs. The same
-  goes for a reply after the device may have drifted to a state that a later report ruled out, where
-  going back would break rules 3 and 10.
-- **What if the same command has timed out twice?** A command and a reply don't say which try was
-  answered. Handing one in is taken to say that it answers the most recent, so a driver that can't
-  tell has to drop it.
+None.
 
 ## Rules that must always hold
-1. If my description and reports are accurate, the device's true state is in the possible set.
+1. If my description and reports are accurate, the device's true state is in the possible set. A late
+   reply is only accurate if it answers the very try that timed out last.
 2. I'm never told to send a command that's forbidden in a state that's still possible,
    however long a repeat goes on.
 3. If what I saw fits no possible state, I'm told so, and only then.

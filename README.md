@@ -72,6 +72,11 @@ If a reply turns up after you've reported `:timed_out(command)`, hand it in with
 `report_late(command, reply)`, since `:replied` would count the command twice. The possible states
 become what they'd be if it had come in time, so a plan that the timeout upset may apply again.
 
+**Handing in a reply says that it answers the very try that timed out last. If it could answer any
+earlier try, even one that was answered in time, drop it.** A reply doesn't say which try it answers,
+so the tracker would take a stray copy too. That could rule out the true state, and get you a
+forbidden command. Dropping a reply is always safe, since the timeout already allows for it.
+
 ```stet
 import local/recovery { Description, LateReplyError, Move, Tracker }
 
@@ -91,19 +96,25 @@ fn main() {
   })
 
   wheel.report(:saw([1]))
-  wheel.report(:timed_out(:next))  // It's at 1 or 2 now.
+  for tries in 1..=2 {
+    wheel.report(:timed_out(:next))
 
-  // The reply turns up, and then a stray copy of it does.
-  for _ in 0..2 {
-    wheel.report_late(:next, :ok) catch LateReplyError.refused { Console.print("Dropped it.") }
-    Console.print("It's at {wheel.possible.keys()}.")
+    // An ok turns up. This link doesn't number its replies, so after the second try it could be a
+    // copy of the first one's.
+    if tries == 1 {
+      wheel.report_late(:next, :ok) catch LateReplyError.refused { Console.print("Too late.") }
+    } else {
+      Console.print("Dropped it.")
+    }
+
+    Console.print("It's at {wheel.possible.keys().sorted()}.")
   }
 }
 ```
 ```text
 It's at [2].
 Dropped it.
-It's at [2].
+It's at [2, 3].
 ```
 The failures are checked in this order. The first and the last are `ReportError`s, as in any report.
 
@@ -123,9 +134,6 @@ once any of these has happened:
   it's still homing, and so may be ready by now.
 
 Any other report leaves it open, such as the reply to a query on a device with no drifts.
-
-**If a command has timed out more than once, the reply has to be to the last try.** The tracker can't
-tell, and a reply to an earlier one could rule out the true state. If you can't tell either, drop it.
 
 ## Finding a way forward
 The goal is `:identify`, which ends with just one state possible, or `:reach(states)`.

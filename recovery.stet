@@ -182,6 +182,9 @@ pub fn Tracker.report(edit self, report: Report<S, C, R>) fails ReportError<S, C
 // Takes in the reply to the most recent timeout, as if it had come in time. A timeout is open to
 // one answer, until `forget`, a report that fails, or one that does more than rule states out.
 //
+// Calling this says that the reply answers that very try. If it could answer an earlier one, even
+// one that was answered in time, drop it instead, or the true state may be ruled out.
+//
 // If no timeout of this command is open to an answer, this fails with `:refused` and changes
 // nothing. Its other failures are those of `report`, and make every state possible.
 pub fn Tracker.report_late(edit self, command: C, reply: R)

@@ -8,7 +8,7 @@ import ./promising_devices { modem }
 type Try = answered | timed_out
 
 // README.md's rule, for a reply that could answer any of these tries.
-fn should_hand_in(tries: [Try]) -> Bool { tries.count(one => one is :timed_out) <= 1 }
+fn should_hand_in(tries: [Try]) -> Bool { tries is [:timed_out] }
 
 test "a busy that could answer either of two dials doesn't make it safe to dial again" {
   var tracker = modem().seen(["down"])
