@@ -56,6 +56,12 @@ pub fn is_allowed(machine: Machine, states: [Int], command: Int) -> Bool {
   not states.any(state => machine.forbidden.has((state, command)))
 }
 
+pub fn only_asks(machine: Machine, states: [Int], command: Int) -> Bool {
+  not machine.moves.any(
+    move => move.command == command and states.has(move.from) and move.to != move.from
+  )
+}
+
 pub fn drifted(machine: Machine, start: [Int]) -> List<Int> {
   var states = copy start
   for _ in machine.states {
