@@ -12,7 +12,8 @@ None.
 4. A plan or a sequence that I'm given reaches its goal, whichever possible state the device is in.
 5. I'm only told "impossible" if no budget would find a way of the kind that I asked for. Running out
    of budget is another answer.
-6. A search keeps to the budget that I give it, and only says that it ran out if it did.
+6. A search keeps to the budget that I give it, and only says that it ran out if it did. A larger
+   budget never gives a worse answer.
 7. If I'm told which state the device is in, it really is in that one.
 8. If the device keeps its promises, my commands arrive and I report each reply, following the advice
    always ends at the goal. I'm never left polling forever.
@@ -20,8 +21,11 @@ None.
 10. A late reply that's taken tells me as much as it would have in time.
 11. A late reply that's refused changes nothing.
 12. However long my driver runs, the tracker's memory doesn't keep growing.
-13. Programs written for an earlier version still compile, and keep their answers. So a public variant
-    never gets a new case.
+13. Programs written for an earlier version still compile, so a public variant never gets a new case.
+    Tracking gives them the same answers. A search may pick another way or need a different budget,
+    but with enough, its verdict and shortest length stay the same.
+14. Given enough budget, a plan without repeats never changes my device's state to identify it where
+    asking would be as quick.
 
 ## Other rules
 - A plan identifies the state that the device is in when the plan ends. It may have begun in another.
@@ -39,7 +43,8 @@ None.
   budget, so it always gives the same answer. Which of several equally good ways it picks isn't
   promised.
 - A plan is as long as its longest branch, and every command costs the same.
-- `advise` may skip steps of a plan or a sequence once the reports have made them needless.
+- `advise` may skip steps of a plan or a sequence once the reports have made them needless. Of
+  equally near steps of a plan to identify, it takes one that only asks in the states now possible.
 - A device has left a passing state once a drift or a move takes it to another, even if it's back
   before the next command. A drift or a move to the same state isn't leaving.
 - The moves of a forbidden command can't all be setbacks either, if it has any.

@@ -143,6 +143,13 @@ The goal is `:identify`, which ends with just one state possible, or `:reach(sta
 - `advise(plan)` returns `:send(command)`, `:done` or `:off_plan`, by the states that are possible
   now. Send the command, report what came of it, and ask again. On `:off_plan`, search again.
 
+**Identifying may change the device's state,** since a reset leaves just one state possible too. A
+command *only asks* if all its moves from the possible states stay where they are. Given enough
+budget, no step of a plan to identify sends any other command where one that only asks would finish
+in as few commands. That holds for plans without repeats, from `find_plan` or `find_retry_plan`. But
+a shorter plan still wins, so one `abort` beats two questions, and a sequence can't learn by asking.
+To keep a command out, list it as `forbidden` in the states where it would do harm.
+
 A sequence's `commands` are only safe if each one arrives. Where one may be lost, follow
 `sequence.plan` with `advise`, which stays safe whatever you've reported.
 

@@ -355,7 +355,7 @@ pub fn Tracker.advise(self, plan: Plan<S, C, R>) -> Advice<C> {
   }
 
   if plans.Finish.of(plan.goal).is_reached(@possible) { return :done }
-  position = plans.position_for(plan, @possible) else return :off_plan
+  position = plans.position_for(@device, plan, @possible) else return :off_plan
   command = plan.steps[position].action.command() else return :off_plan
 
   // The plan may have been made for another device.
@@ -377,7 +377,7 @@ pub fn Tracker.advise_retry(self, plan: RetryPlan<S, C, R>) -> RetryAdvice<C> {
   }
 
   if plans.Finish.of(plan.goal).is_reached(@possible) { return :done }
-  position = retry_plans.position_for(plan, @possible) else return :off_plan
+  position = retry_plans.position_for(@device, plan, @possible) else return :off_plan
   command = plan.steps[position].action.command() else return :off_plan
 
   // The plan may have been made for another device.

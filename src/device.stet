@@ -107,6 +107,11 @@ pub fn Device.is_safe(self, possible: Set<S>, command: C) -> Bool {
   @names.commands.has(command) and possible.all(state => not @forbids(state, command))
 }
 
+// Whether all of the command's moves from these states stay where they are.
+pub fn Device.only_asks(self, possible: Set<S>, command: C) -> Bool {
+  possible.all(state => @moves_from(state, command).all(move => move.to == state))
+}
+
 // Where the command can take the device from any of these states, if it gives one of these replies.
 pub fn Device.after(self, before: Set<S>, command: C, replies: Set<R>) -> Set<S> {
   claim every to: S {

@@ -2,7 +2,7 @@
 // user gets it.
 import ./description { Move }
 import ./device { Device }
-import ./plan { Action, Finish, Goal, is_met, step_line }
+import ./plan { Action, Finish, Goal, is_met, is_question, step_line }
 import ./promises { Promises }
 
 pub data RetryStep<S: Key + Copy + Owned, C: Key + Copy + Owned, R: Key + Copy + Owned> {
@@ -56,8 +56,9 @@ RetryPlan<S: Key + Copy + Owned + Shown, C: Key + Copy + Owned + Shown, R: Key +
   }
 }
 
-// Of the steps that allow for all these states, one with the lowest stage.
+// Of the steps that allow for all these states, one with the lowest stage. A question wins a tie.
 pub fn position_for<S: Key + Copy + Owned, C: Key + Copy + Owned, R: Key + Copy + Owned>(
+  device: Device<S, C, R>,
   plan: RetryPlan<S, C, R>,
   possible: Set<S>,
 ) -> Size? {
@@ -73,8 +74,9 @@ pub fn position_for<S: Key + Copy + Owned, C: Key + Copy + Owned, R: Key + Copy 
 
   var lowest: Size? = none
   for position, step in plan.steps {
-    is_lower = lowest is none or (lowest is some(other) and step.stage < plan.steps[other].stage)
-    if is_lower and step.possible.has_all(possible) { lowest = position }
+    gain = if lowest is some(other) { plan.steps[other].stage - step.stage } else { 1 }
+    if gain < 0 or not step.possible.has_all(possible) { continue }
+    if gain > 0 or is_question(device, plan.goal, possible, step.action) { lowest = position }
   }
 
   lowest

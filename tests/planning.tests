@@ -5,9 +5,11 @@ test "a plan identifies the state by branching on replies" {
   :found(plan) = Tracker.new(laser()).find_plan(:identify) else panic("there's a plan")
   expect plan.max_commands() == 2 and plan.is_shortest
   expect "{plan}" == """
-    0. in idle or armed or running: send stop; ok -> 1, refused -> 2
-    1. in idle or armed: send stop; ok -> 2, refused -> 2
-    2. in idle: done
+    0. in idle or armed or running: send status; ready -> 1, busy -> 2
+    1. in idle or armed: send stop; ok -> 3, refused -> 3
+    2. in idle or running: send stop; ok -> 4, refused -> 3
+    3. in idle: done
+    4. in armed: done
     """
 }
 

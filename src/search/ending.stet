@@ -72,7 +72,7 @@ pub fn links_from(graph: Graph, promises: NumberedPromises, choice: Int, state: 
     )
   }
 
-  Choice { from, command, branches } = graph.choices[choice]
+  Choice { from, command, branches, .. } = graph.choices[choice]
   drifts = graph.problem.states[state].drifts
   var links = drifts.map(to => Link { to: Point { node: from, state: to }, is_stride: false })
   for outcome in graph.problem.states[state].outcomes[command] {

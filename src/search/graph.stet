@@ -10,7 +10,14 @@ pub data Node {
   arrivals: List<Int> = [],
 }
 
-pub data Choice { from: Int, command: Int, branches: List<Branch> }
+pub data Choice {
+  from: Int,
+  command: Int,
+  branches: List<Branch>,
+  // Whether the goal is to identify the state, and the command only asks.
+  is_question: Bool,
+}
+
 pub data Branch { reply: Int, node: Int }
 
 pub data OutOfBudget {}
@@ -124,7 +131,8 @@ fn Graph.add_choice(edit self, from: Int, command: Int) -> Int fails OutOfBudget
   }
 
   for branch in branches { @nodes.value_at(branch.node).arrivals.push(@choices.size) }
-  @choices.push(Choice { from, command, branches })
+  is_question = @problem.must_identify and @problem.only_asks(@states(from), command)
+  @choices.push(Choice { from, command, branches, is_question })
   @choices.size - 1
 }
 
@@ -174,7 +182,7 @@ pub fn Graph.spend(edit self, work: Int) fails OutOfBudget {
 // A goal has no choice.
 pub data Route { length: Size, choice: Int? }
 
-// The shortest route from each node that the explored graph has one for.
+// The shortest route from each node that the explored graph has one for. A question wins a tie.
 pub fn Graph.routes(self) -> List<Route?> {
   var routes = List<Route?>(), queue = Deque<(Int, Size)>()
   for _, node in @nodes {
@@ -187,10 +195,14 @@ pub fn Graph.routes(self) -> List<Route?> {
   while queue.pop_front() is some((node, length)) {
     for choice in @node(node).arrivals {
       open_branches[choice] -= 1
-      from = @choices[choice].from
-      if open_branches[choice] == 0 and routes[from] is none {
-        routes[from] = Route { length: length + 1, choice }
-        queue.push_back((from, length + 1))
+      if open_branches[choice] > 0 { continue }
+      Choice { from, is_question, .. } = @choices[choice]
+      route = Route { length: length + 1, choice }
+      if routes[from] is none {
+        routes[from] = route
+        queue.push_back((from, route.length))
+      } else if is_question and routes[from]?.length == route.length {
+        routes[from] = route
       }
     }
   }

@@ -29,6 +29,11 @@ pub fn Problem.allows(self, states: [u32], command: Int) -> Bool {
   states.all(state => not @states[state].outcomes[command].is_empty())
 }
 
+// Whether all of the command's moves from these states stay where they are.
+pub fn Problem.only_asks(self, states: [u32], command: Int) -> Bool {
+  states.all(state => @states[state].outcomes[command].all(outcome => outcome.to == state))
+}
+
 // All that a command can do from these states.
 pub fn Problem.outcomes(self, states: [u32], command: Int) -> List<Outcome> {
   claim result.size == @move_count(states, command)

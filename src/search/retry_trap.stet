@@ -75,7 +75,7 @@ fn holds(graph: Graph, trap: RetryTrap, choice: Int, depth: Int) -> Bool {
     is_held(graph, trap, graph.choices[choice].from, graph.choices[choice].command, depth)
   }
 
-  Choice { from, command, branches } = graph.choices[choice]
+  Choice { from, command, branches, .. } = graph.choices[choice]
   graph.states(from).any(state => trap.cycles.has((Point { node: from, state }, command)))
     or branches.any(
       branch => trap.nodes[branch.node] and match trap.depths.get((branch.node, command)) {

@@ -1,6 +1,6 @@
 // Decides which nodes to explore, when to stop, and what the explored graph shows.
 import ./dive { Dive }
-import ./graph { Graph, OutOfBudget, Route, root }
+import ./graph { Choice, Graph, OutOfBudget, Route, root }
 import ./problem { NumberedPromises }
 import ./repeats { Stages }
 import ./retry_trap { RetryTrap }
@@ -103,9 +103,12 @@ fn Explorer.explore(edit self, edit graph: Graph) fails OutOfBudget {
   while not @is_over() { @take_turn(edit graph) }
 }
 
-// Whether the graph is known to have a shortest route, or there's nothing left to explore.
+// Whether the graph is known to have a best route, or there's nothing left to explore.
 fn Explorer.is_over(self) -> Bool {
-  @sweep.has_seen_all() or (@best is some(length) and @sweep.rules_out_less_than(length))
+  length = @best else return @sweep.has_seen_all()
+
+  // A question wins a tie, so if there's one to ask, the graph needs the equally short routes too.
+  @sweep.rules_out_less_than(if @sweep.has_met_question { length + 1 } else { length })
 }
 
 // Looking for routes reads the whole graph, so it waits until the work has doubled or the dive has
@@ -131,7 +134,12 @@ fn Explorer.take_turn(edit self, edit graph: Graph) fails OutOfBudget {
 }
 
 // A breadth-first walk from the root. It keeps each node that's waiting beside its distance.
-type Sweep { waiting: Deque<(Int, Size)>, seen: Set<Int> }
+type Sweep {
+  waiting: Deque<(Int, Size)>,
+  seen: Set<Int>,
+  // One that may lead straight back to its node doesn't count, since it's on no route.
+  has_met_question: Bool = false,
+}
 
 fn Sweep.new() -> Sweep {
   var sweep = Sweep { waiting: Deque(), seen: Set.of([root]) }
@@ -144,7 +152,9 @@ fn Sweep.step(edit self, edit graph: Graph) fails OutOfBudget {
   (node, distance) = @waiting[0]
   if not graph.node(node).is_goal {
     for choice in graph.expand(node) {
-      for branch in graph.choices[choice].branches {
+      Choice { branches, is_question, .. } = graph.choices[choice]
+      if is_question and branches.all(branch => branch.node != node) { @has_met_question = true }
+      for branch in branches {
         if @seen.add(branch.node) { @waiting.push_back((branch.node, distance + 1)) }
       }
     }
