@@ -51,3 +51,31 @@ test "eight relays are switched off, and ten set by turns, however the commands 
 
   check_setting(bank(commands), count, pattern)
 }
+
+test "up to ten relays are set to any pattern, whatever is known of them" (seed: u32) {
+  set_time_limit(120s)
+  var rng = random.new(seed)
+  count = 1 + rng.below(10)
+  var commands = switches(count)
+  rng.shuffle(edit commands)
+  var tracker = bank(commands)
+  match rng.below(3) {
+    0 => {}
+    1 => for command in commands.first_items(1 + rng.below(4)) {
+      tracker.report(:delivered(command))
+    }
+    else => {
+      patterns = 1 + rng.below(30)
+      tracker.report(:saw(List.filled_by(patterns, _ => rng.below(1 << count))))
+    }
+  }
+
+  check_setting(tracker, count, rng.below(1 << count))
+}
+
+// No command makes this set smaller until the very last.
+test "ten relays that are either all on or all off are set by turns" {
+  var tracker = bank(switches(10))
+  tracker.report(:saw([0, 0b11_1111_1111]))
+  check_setting(tracker, 10, 0b01_0101_0101)
+}
