@@ -162,6 +162,11 @@ The budget counts units of work: trying a command in one state, or following one
 a search has a way, it uses what's left to look for a shorter one, and the plan's `is_shortest` says
 whether it ruled that out. A sequence is only compared with other sequences.
 
+**A way that isn't called shortest may make needless moves,** such as switching a load on only to
+switch it off again. With the default budget, each search sets a bank of up to ten relays that each
+have an `on` and an `off` with no needless command. On other devices, check `is_shortest`, or forbid
+what would do harm.
+
 The default budget is a million. On random devices it took up to about 0.2 s, and found ways for
 those of 1,000 states (bench/main.stet), but a hard device of 30 states can exhaust it. A plan of
 500,000 steps took 0.5 s and 400 MB. Each step has a copy of its states, so long names take more.

@@ -70,12 +70,26 @@ fn numbered<S: Key + Copy + Owned, C: Key + Copy + Owned, R: Key + Copy + Owned>
   claim is_faithful(device, goal, replies, result)
 
   names = device.names
-  targets = if goal is :reach(states) { Set.of(states) } else { names.states }
+  targets = if goal is :reach(listed) { Set.of(listed) } else { names.states }
+  states = names.states.map(state => numbered_state(device, state, replies, targets.has(state)))
   Problem {
-    states: names.states.map(state => numbered_state(device, state, replies, targets.has(state))),
+    undoing: undoing_commands(states),
+    states,
     command_count: names.commands.size,
     must_identify: goal is :identify,
   }
+}
+
+fn undoing_commands(states: [NumberedState]) -> Set<Int> {
+  var commands = Set<Int>()
+  for state in states {
+    if not state.is_target { continue }
+    for command, outcomes in state.outcomes {
+      if outcomes.any(outcome => not states[outcome.to].is_target) { commands.add(command) }
+    }
+  }
+
+  commands
 }
 
 fn numbered_state<S: Key + Copy + Owned, C: Key + Copy + Owned, R: Key + Copy + Owned>(

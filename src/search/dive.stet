@@ -18,13 +18,16 @@ pub type Dive {
   solved: Set<Int> = Set(),
   // The attempts that wait for each node to be solved.
   blocked: Map<Int, List<Attempt>> = Map(),
-  promises: NumberedPromises?,
+  promises: NumberedPromises? = none,
   // The choices that may lead straight back to their own node, but are sure to stop doing so.
   repeats: Set<Int> = Set(),
+  avoided_commands: Set<Int> = Set(),
 }
 
 // Given promises, its route may have repeats of a single node, as most polls and retries are.
 pub fn Dive.new(take promises: NumberedPromises? = none) -> Dive { Dive { promises } }
+
+pub fn Dive.avoiding(take commands: Set<Int>) -> Dive { Dive { avoided_commands: commands } }
 
 pub fn Dive.has_found_route(self) -> Bool { @solved.has(root) }
 
@@ -51,6 +54,7 @@ pub fn Dive.step(edit self, edit graph: Graph) fails OutOfBudget {
 fn Dive.open(edit self, edit graph: Graph, node: Int) fails OutOfBudget {
   if not @opened.add(node) { return }
   for choice in graph.expand(node) {
+    if @avoided_commands.has(graph.choices[choice].command) { continue }
     if @promises is some(promises)
         and graph.choices[choice].branches.any(branch => branch.node == node)
         and ending.of(edit graph, promises, [choice]) is :sure(_) {

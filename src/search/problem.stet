@@ -11,7 +11,13 @@ pub data NumberedState {
 }
 
 // The goal is a set with only targets in it, and with only one state if `must_identify` is true.
-pub data Problem { states: List<NumberedState>, command_count: Size, must_identify: Bool }
+pub data Problem {
+  states: List<NumberedState>,
+  command_count: Size,
+  must_identify: Bool,
+  // The commands that can take a target to a state that isn't one.
+  undoing: Set<Int> = Set(),
+}
 
 // Only a search that allows repeats is given these.
 pub data NumberedPromises { passing: Set<u32> = Set(), setbacks: Set<Setback> = Set() }

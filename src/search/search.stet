@@ -1,7 +1,7 @@
 // Decides which nodes to explore, when to stop, and what the explored graph shows.
 import ./dive { Dive }
 import ./graph { Choice, Graph, OutOfBudget, Route, root }
-import ./problem { NumberedPromises }
+import ./problem { NumberedPromises, Problem }
 import ./repeats { Stages }
 import ./retry_trap { RetryTrap }
 
@@ -17,7 +17,7 @@ pub fn solve(edit graph: Graph) -> Verdict {
   claim graph.extends(old graph)
   claim if result is :exhausted { Graph.spend failed OutOfBudget }
 
-  var explorer = Explorer.new(Dive.new()), has_run_out = false
+  var explorer = Explorer.new(graph.problem, Dive.new()), has_run_out = false
 
   // What was explored before the budget ran out may be enough, so it's judged like any other graph.
   explorer.explore(edit graph) catch OutOfBudget {} { has_run_out = true }
@@ -39,7 +39,9 @@ pub fn solve_with_repeats(edit graph: Graph, promises: NumberedPromises) -> Retr
   claim graph.extends(old graph)
   claim if result is :exhausted { Graph.spend failed OutOfBudget }
 
-  var explorer = Explorer.new(Dive.new(promises)), latest: Stages? = none, has_run_out = false
+  var explorer = Explorer.new(graph.problem, Dive.new(promises))
+  var latest: Stages? = none
+  var has_run_out = false
   explore_with_repeats(edit graph, promises, edit explorer, edit latest) catch OutOfBudget {} {
     has_run_out = true
   }
@@ -85,19 +87,31 @@ fn explore_with_repeats(
 
 // Looks for a shortest route, a turn at a time.
 //
-// The sweep and the dive share the work evenly until there's a route, so that neither can starve
-// the other. Their turns don't depend on the budget, so a larger one never gives a worse answer.
+// The sweep and the dives share the work evenly, so that none can starve another. Their turns don't
+// depend on the budget, so a larger one never gives a worse answer.
 type Explorer {
   sweep: Sweep,
+  // This one stops as soon as there's any route.
   dive: Dive,
-  // The work of all the turns, and that of the dive's.
+  // Switching a relay on rules out as many states as switching it off, so that dive may well head
+  // away from the goal. This one avoids the commands that can undo the goal, if there are any. It
+  // goes on until it has a route of its own, which is often shorter.
+  careful_dive: Dive?,
+  // The work of all the turns, and that of each dive's.
   work: Int = 0,
   dive_work: Int = 0,
+  careful_work: Int = 0,
   best: Size? = none,
   next_look: Int = 0,
 }
 
-fn Explorer.new(take dive: Dive) -> Explorer { Explorer { sweep: Sweep.new(), dive } }
+fn Explorer.new(posed: Problem, take dive: Dive) -> Explorer {
+  Explorer {
+    sweep: Sweep.new(),
+    dive,
+    careful_dive: if posed.undoing.is_empty() { none } else { Dive.avoiding(posed.undoing) },
+  }
+}
 
 fn Explorer.explore(edit self, edit graph: Graph) fails OutOfBudget {
   while not @is_over() { @take_turn(edit graph) }
@@ -111,7 +125,7 @@ fn Explorer.is_over(self) -> Bool {
   @sweep.rules_out_less_than(if @sweep.has_met_question { length + 1 } else { length })
 }
 
-// Looking for routes reads the whole graph, so it waits until the work has doubled or the dive has
+// Looking for routes reads the whole graph, so it waits until the work has doubled or a dive has
 // found one.
 fn Explorer.is_look_due(self) -> Bool { @work >= @next_look }
 
@@ -122,10 +136,15 @@ fn Explorer.take_turn(edit self, edit graph: Graph) fails OutOfBudget {
   if @is_look_due() {
     @best = graph.routes()[root]?.length
     @next_look = 2 * @work + 1
-  } else if @best is none and not @dive.is_over() and 2 * @dive_work <= @work {
+  } else if @best is none and not @dive.is_over() and 2 * @dive_work <= @work - @careful_work {
     @dive.step(edit graph)
     @dive_work += graph.work - before
     if @dive.has_found_route() { @next_look = 0 }
+  } else if 3 * @careful_work <= @work and edit @careful_dive is some(careful) {
+    careful.step(edit graph)
+    @careful_work += graph.work - before
+    if careful.has_found_route() { @next_look = 0 }
+    if careful.is_over() { @careful_dive = none }
   } else {
     @sweep.step(edit graph)
   }
