@@ -1,4 +1,5 @@
 // Planning to poll a timer takes work in proportion to the states that the plan lists.
+import random
 import recovery { Drift, Move, Tracker }
 import ./model { Machine, numbers }
 
@@ -24,4 +25,31 @@ test "a timer of minutes can be polled, but not in a bounded number of commands"
   expect tracker.find_plan(:reach([0]), budget) is :impossible
   expect tracker.find_retry_plan(:reach([0]), 100) is :exhausted
   expect tracker.find_plan(:reach([0]), 100) is :exhausted
+}
+
+// The timer may skip seconds, answer in coarser units, or be able to stop for good.
+test "any timer needs a few units for each state of each set, however it's listed" (seed: u32) {
+  set_time_limit(120s)
+  var rng = random.new(seed)
+  seconds = 1 + rng.below(300)
+  unit = 1 + rng.below(2)
+  var machine = timer(seconds), passing = copy machine.states[1..]
+  for edit move in machine.moves { move.reply = move.from.ceil_div(unit) }
+  for from in 2..=seconds {
+    if rng.below(4) == 0 { machine.drifts.push(Drift { from, to: from - 2 }) }
+  }
+
+  may_stop = rng.below(3) == 0
+  if may_stop { _ = passing.remove(rng.below(seconds)) }
+  rng.shuffle(edit machine.states)
+  rng.shuffle(edit machine.replies)
+  tracker = Tracker.with_promises(machine, passing)
+  listed = numbers(seconds.ceil_div(unit) + 1).sum(reply => min(reply * unit, seconds) + 1)
+  expect tracker.find_plan(:reach([0]), 4 * listed) is :impossible
+  search = tracker.find_retry_plan(:reach([0]), 30 * listed)
+  expect if may_stop {
+    search is :impossible
+  } else {
+    search is :found(plan) and plan.steps.sum(step => step.possible.size) == listed
+  }
 }
