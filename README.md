@@ -158,9 +158,10 @@ sure to work in a bounded number of commands, so "retry until it works" needs th
 section. Ending in a state that may drift out of the goal never counts. `:exhausted` means that a
 larger budget may help.
 
-The budget counts units of work: trying a command in one state, or following one move or drift. Once
-a search has a way, it uses what's left to look for a shorter one, and the plan's `is_shortest` says
-whether it ruled that out. A sequence is only compared with other sequences.
+The budget counts units of work: trying a command in one state, or following one move or drift. A
+search remembers where drifts lead out of a set of states, so it only pays for those once. When it
+has a way, it uses what's left to look for a shorter one, and the plan's `is_shortest` says whether
+it ruled that out. A sequence is only compared with other sequences.
 
 **A way that isn't called shortest may make needless moves,** such as switching a load on only to
 switch it off again. With the default budget, each search sets a bank of up to ten relays that each

@@ -53,3 +53,21 @@ test "any timer needs a few units for each state of each set, however it's liste
     search is :found(plan) and plan.steps.sum(step => step.possible.size) == listed
   }
 }
+
+// Reading the timer's states again for each move that starts it would take far longer than a test
+// may.
+test "a large set that many moves lead to takes no more time than was paid for" {
+  // Command 0 turns a dial, whose positions are the states below 0. Command 1 starts the timer.
+  size = 100_000
+  var machine = Machine { ..timer(size), commands: [0, 1], moves: [] }
+  machine.states += numbers(size).map(position => -1 - position)
+  for from in machine.states {
+    to = if from < 0 { max(from - 1, -size) } else { from }
+    machine.moves.push(Move { from, command: 0, reply: 0, to })
+    machine.moves.push(Move { from, command: 1, reply: 0, to: size })
+  }
+
+  var tracker = Tracker.new(machine)
+  tracker.report(:saw([-1]))
+  expect tracker.find_retry_plan(:reach([0]), 30 * size) is :impossible
+}

@@ -11,6 +11,8 @@ data Option { from: List<Int>, results: List<List<Int>> }
 // The driver can tell two replies apart if they're in different groups.
 pub fn of(machine: Machine, start: List<Int>, goal: Goal<Int>, groups: [List<Int>]) -> Survey {
   var sets = Set.of([start]), options = List<Option>(), visited = 0, work = 0
+  var drifted = Set<List<Int>>()
+  driftless = Machine { ..machine, drifts: [] }
   while visited < sets.size {
     from = copy sets.key_at(visited)
     visited += 1
@@ -19,10 +21,20 @@ pub fn of(machine: Machine, start: List<Int>, goal: Goal<Int>, groups: [List<Int
       work += from.size
       if not model.is_allowed(machine, from, command) { continue }
       work += machine.moves.count(move => move.command == command and from.has(move.from))
-      results = groups
-        .map(replies => model.moved(machine, from, command, replies))
-        .filter(states => not states.is_empty())
-      work += results.sum(states => machine.drifts.count(drift => states.has(drift.from)))
+      var results = List<List<Int>>()
+      for replies in groups {
+        landed = model.moved(driftless, from, command, replies)
+        if landed.is_empty() { continue }
+        states = model.drifted(machine, landed)
+
+        // Drifts that lead out of a set are only followed the first time that moves land in it.
+        if states == landed or drifted.add(landed) {
+          work += machine.drifts.count(drift => states.has(drift.from))
+        }
+
+        results.push(states)
+      }
+
       sets.extend(results)
       options.push(Option { from, results })
     }

@@ -32,6 +32,9 @@ pub type Graph {
   // A unit of work is trying a command in a state, or following one move or drift.
   pub readonly work: Int = 0,
   pub readonly budget: Size,
+  // The node for each set that moves have landed in, and that drifts then made larger. Many moves
+  // may land at the top of one long chain of drifts, which is only followed for the first.
+  drifted: Map<List<u32>, Int> = Map(),
   // Marks the states of the set that's being built. It's all false in between.
   is_marked: List<Bool>,
 }
@@ -45,6 +48,9 @@ pub type Graph {
     every branch in choice.branches {
       is_real(@problem, @nodes, choice.from, choice.command, branch)
     }
+  }
+  claim every landed, node in @drifted {
+    0 <= node < @nodes.size and is_forced(@problem, landed, @nodes.key_at(node))
   }
   // A node that has been expanded has a choice for every safe command.
   claim every node in 0..@nodes.size {
@@ -121,13 +127,13 @@ fn Graph.add_choice(edit self, from: Int, command: Int) -> Int fails OutOfBudget
     invariant @extends(old self) and @work >= old @work + outcomes.size
     invariant every branch in branches { is_real(@problem, @nodes, from, command, branch) }
 
-    states = @with_drifts(alike)
+    node = @node_after(landings(alike))
     prove every outcome in alike {
       outcome.reply == alike[0].reply and @problem.can_happen(@nodes.key_at(from), command, outcome)
     }
 
-    prove @problem.can_lead(@nodes.key_at(from), command, alike[0].reply, states)
-    branches.push(Branch { reply: alike[0].reply, node: @node_for(states) })
+    prove @problem.can_lead(@nodes.key_at(from), command, alike[0].reply, @nodes.key_at(node))
+    branches.push(Branch { reply: alike[0].reply, node })
   }
 
   for branch in branches { @nodes.value_at(branch.node).arrivals.push(@choices.size) }
@@ -136,16 +142,46 @@ fn Graph.add_choice(edit self, from: Int, command: Int) -> Int fails OutOfBudget
   @choices.size - 1
 }
 
-// The states that these outcomes lead to, and those that they can drift to, in order.
-fn Graph.with_drifts(edit self, outcomes: [Outcome]) -> List<u32> fails OutOfBudget {
-  claim if succeeds { @work == old @work + @problem.drift_count(result) }
-  claim if succeeds { is_forced(@problem, outcomes, result) }
+// The states that these outcomes lead to, in order.
+fn landings(outcomes: [Outcome]) -> List<u32> {
+  claim every state in result {
+    any outcome in outcomes { outcome.to == state }
+  }
 
-  var states = List<u32>(), done = 0, followed = 0
-  for outcome in outcomes { add_once(edit states, edit @is_marked, outcome.to) }
+  var states = outcomes.map(outcome => outcome.to)
+  states.sort()
+  states.dedup()
+  states
+}
+
+// The node for these states and those that they can drift to.
+fn Graph.node_after(edit self, landed: [u32]) -> Int fails OutOfBudget {
+  claim if succeeds {
+    0 <= result < @nodes.size and is_forced(@problem, landed, @nodes.key_at(result))
+  }
+
+  claim if succeeds and not (old @drifted).has(landed) {
+    @work == old @work + @problem.drift_count(@nodes.key_at(result))
+  }
+
+  if landed.all(state => @problem.states[state].drifts.is_empty()) { return @node_for(landed) }
+  if @drifted.get(landed) is some(known) { return known }
+  states = @with_drifts(landed)
+  node = @node_for(states)
+  if states.size > landed.size { @drifted[landed] = node }
+  node
+}
+
+// These states and those that they can drift to, in order.
+fn Graph.with_drifts(edit self, landed: [u32]) -> List<u32> fails OutOfBudget {
+  claim if succeeds { @work == old @work + @problem.drift_count(result) }
+  claim if succeeds { is_forced(@problem, landed, result) }
+
+  var states = copy landed, done = 0, followed = 0
+  for state in landed { @is_marked[state] = true }
   while done < states.size {
     invariant 0 <= done <= states.size and followed == @problem.drift_count(states[..done])
-    invariant is_forced(@problem, outcomes, states)
+    invariant is_forced(@problem, landed, states)
 
     drifts = @problem.states[states[done]].drifts
     for to in drifts { add_once(edit states, edit @is_marked, to) }
@@ -241,11 +277,9 @@ spec fn offers(choices: [Choice], own: [Int], node: Int, command: Int) -> Bool {
   }
 }
 
-// Whether every closed set that has the outcomes has these states too.
-spec fn is_forced(problem: Problem, outcomes: [Outcome], states: [u32]) -> Bool {
+// Whether every closed set that has the landed states has these too.
+spec fn is_forced(problem: Problem, landed: [u32], states: [u32]) -> Bool {
   every marks: List<Bool> {
-    if problem.is_closed(marks) and (every outcome in outcomes { has(marks, outcome.to) }) {
-      has_all(marks, states)
-    }
+    if problem.is_closed(marks) and has_all(marks, landed) { has_all(marks, states) }
   }
 }

@@ -33,6 +33,11 @@ pub fn build(edit graph: Graph, promises: NumberedPromises, routes: [Route?]) ->
     }
   }
 
+  // While all are equally deep, only those on a cycle or next to a forbidden command are held.
+  for choice in walk.choices {
+    trap.depths[(graph.choices[choice].from, graph.choices[choice].command)] = 0
+  }
+
   ends = List
     .filled_by(walk.choices.size, at => at)
     .filter(at => holds(graph, trap, walk.choices.key_at(at), 0))
@@ -69,7 +74,7 @@ fn check_node(graph: Graph, trap: RetryTrap, node: Int) -> Bool {
 }
 
 // Whether the choice's node is on a cycle, or has a branch to a trapped node where the command is
-// forbidden or is less deep than this.
+// forbidden or is less deep than this. In a trap, only a forbidden command has no depth.
 fn holds(graph: Graph, trap: RetryTrap, choice: Int, depth: Int) -> Bool {
   claim if result {
     is_held(graph, trap, graph.choices[choice].from, graph.choices[choice].command, depth)
@@ -78,10 +83,8 @@ fn holds(graph: Graph, trap: RetryTrap, choice: Int, depth: Int) -> Bool {
   Choice { from, command, branches, .. } = graph.choices[choice]
   graph.states(from).any(state => trap.cycles.has((Point { node: from, state }, command)))
     or branches.any(
-      branch => trap.nodes[branch.node] and match trap.depths.get((branch.node, command)) {
-        some(next) => next < depth
-        none => not graph.problem.allows(graph.states(branch.node), command)
-      }
+      branch => trap.nodes[branch.node]
+        and (trap.depths.get((branch.node, command)) else -1) < depth
     )
 }
 
@@ -135,8 +138,7 @@ pub spec fn is_held(graph: Graph, trap: RetryTrap, node: Int, command: Int, dept
       or any branch: Branch {
         is_real(graph.problem, graph.nodes, node, command, branch)
           and has(trap.nodes, branch.node)
-          and (not graph.problem.is_safe(graph.nodes.key_at(branch.node), command)
-            or (trap.depths.get((branch.node, command)) is some(next) and next < depth))
+          and (trap.depths.get((branch.node, command)) else -1) < depth
       })
 }
 
