@@ -1,4 +1,5 @@
 // Planning to turn a wheel from an unknown position takes work in proportion to its size.
+import random
 import recovery { Move, Tracker }
 import ./model { Machine, numbers }
 
@@ -47,4 +48,41 @@ test "a wheel of thousands of positions is asked where it is, and then turned" {
 test "a wheel that may be stuck at one position can't be turned to 0" {
   tracker = tracker_of(wheel(1_000), stuck_at: 500)
   expect tracker.find_retry_plan(:reach([0])) is :impossible
+}
+
+// Each position may need another command to turn it, so that the repeats come one at a time. There
+// may also be a command that shakes it either way, and so joins all the positions in one cycle.
+test "any wheel needs a few units for each of its moves, however it's listed" (seed: u32) {
+  set_time_limit(120s)
+  var rng = random.new(seed)
+  size = 3 + rng.below(2_000)
+  turns = numbers(1 + rng.below(3)).map(number => next + number)
+  working = List.filled_by(size, _ => model.one_of(edit rng, turns))
+  var machine = Machine { ..wheel(size), commands: turns + [ask] }
+  for edit move in machine.moves {
+    if move.command == next { move.command = working[move.from] }
+  }
+
+  for from in machine.states {
+    machine.forbidden += turns.filter(turn => working[from] != turn).map(turn => (from, turn))
+  }
+
+  if rng.below(2) == 0 {
+    shake = machine.commands.size
+    machine.commands.push(shake)
+    for from in 0..size {
+      for to in [(from + 1) % size, (from - 1).floor_mod(size)] {
+        machine.moves.push(Move { from, command: shake, reply: to, to })
+      }
+    }
+  }
+
+  rng.shuffle(edit machine.states)
+  rng.shuffle(edit machine.commands)
+  rng.shuffle(edit machine.replies)
+
+  // From position 1, a shake would free it.
+  stuck_at: Int? = if rng.below(3) == 0 { 2 + rng.below(size - 2) } else { none }
+  search = tracker_of(machine, stuck_at).find_retry_plan(:reach([0]), 30 * machine.moves.size)
+  expect if stuck_at is none { search is :found(_) } else { search is :impossible }
 }
