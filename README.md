@@ -256,8 +256,10 @@ status: ready
 Given enough budget, you get a shortest plan without repeats if there is one. So the search goes on
 after it has a plan that repeats, and returns that one if the budget runs out. Looking for repeats
 counts against the budget too, so this search may need a few times as much as `find_plan`. Three
-axes as one device of 64 states need about 15,000 units. The default budget found plans for random
-devices of 1,000 states whose commands may all need retrying (bench/main.stet).
+axes as one device of 64 states need about 15,000 units, and a wheel that may jam about 30 for each
+position. Polling a timer that tells its seconds takes about 15 for each state that the plan's steps
+list, or 230,000 for three minutes. The default budget found plans for random devices of 1,000 states
+whose commands may all need retrying (bench/main.stet).
 
 ## What's proved
 These hold if the description and the reports are accurate. Two mistakes are easy to make, and either

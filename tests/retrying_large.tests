@@ -3,6 +3,7 @@ import random
 import recovery { Description, Drift, Move, Tracker }
 import ./model { Machine, numbers }
 import ./promising_devices { Device, axis, move, status }
+import ./retry_model
 
 // Three axes as one device. A state is named like "ready homing fault", and a command like "home
 // 2".
@@ -133,4 +134,22 @@ test "copies of a wait and of its drift are paid for before they're followed" {
   device.moves += List.filled(100_000, status(["homing"])[0])
   device.drifts += List.filled(100_000, device.drifts[0])
   expect device.seen(["homing"]).find_retry_plan(:reach(["ready"])) is :exhausted
+}
+
+// A search panics unless its verdict passes a proved check, so this needs no model.
+test "random devices with cycles of many states get a verdict" (seed: u32) {
+  var rng = random.new(seed)
+  size = 7 + rng.below(30)
+  var case = retry_model.random_case(edit rng, size)
+
+  // Replies that name the new state keep the sets few.
+  case.machine.replies = numbers(size)
+  for edit made in case.machine.moves { made.reply = made.to }
+  case.setbacks = case.machine.moves.filter(made => {
+    case.machine.moves.any(
+      other => (other.from, other.command) == (made.from, made.command) and other.to < made.to
+    )
+  })
+
+  expect case.tracker(case.start).find_retry_plan(case.goal) is not :exhausted
 }

@@ -3,6 +3,9 @@
 // It works back from the goals. A node is solved once all the branches of a choice are. When that
 // gets no further, it looks for a cycle of unsolved nodes that one command only leaves for solved
 // ones, and is sure to leave. Those nodes are solved together, as a repeat.
+//
+// The cycles are kept, each with a count of the branches that it waits for. So a query with a
+// thousand replies isn't followed again as each of them is solved.
 import graph as digraph
 import ./ending
 import ./graph { Graph, OutOfBudget, Route, root }
@@ -24,6 +27,7 @@ pub fn solve(edit graph: Graph, promises: NumberedPromises) -> Stages fails OutO
   var solver = Solver {
     stages: Stages { routes: List.filled(graph.nodes.size, none) },
     open_branches: graph.choices.map(choice => Int(choice.branches.size)),
+    group_of: List.filled(graph.choices.size, none),
   }
 
   for node in 0..graph.nodes.size {
@@ -31,9 +35,17 @@ pub fn solve(edit graph: Graph, promises: NumberedPromises) -> Stages fails OutO
   }
 
   solver.pass_back(edit graph)
-  while not solver.stages.has_route() and not solver.helped.is_empty() {
-    walk = follow(edit graph, solver.stages.routes, replace(edit solver.helped, []))
-    for group in walk.groups() { solver.try_repeat(edit graph, promises, group) }
+  while not solver.stages.has_route() {
+    if solver.ready.pop_front() is some(group) {
+      solver.try_repeat(edit graph, promises, solver.groups[group].choices)
+    } else if not solver.helped.is_empty() {
+      solver.add_groups(edit graph, replace(edit solver.helped, []))
+    } else {
+      (_, group) = solver.broken.pop(is_smaller) else break
+      choices = replace(edit solver.groups[group].choices, [])
+      for choice in choices { solver.group_of[choice] = none }
+      solver.add_groups(edit graph, choices)
+    }
   }
 
   solver.stages
@@ -46,10 +58,28 @@ type Solver {
   open_branches: List<Int>,
   // The solved nodes that are still to be passed back.
   fresh: Deque<Int> = Deque(),
-  // The choices that have had a branch solved since the last look for repeats. Any repeat that
-  // wasn't found then has one of these in it.
+  // The choices that have had a branch solved, and aren't in a group yet.
   helped: List<Int> = [],
+  groups: List<Group> = [],
+  // The position of each choice's group.
+  group_of: List<Int?>,
+  // The groups that have no open exits, and are still to be tried as repeats.
+  ready: Deque<Int> = Deque(),
+  // The size and position of each broken group. One is only worked out again when nothing cheaper
+  // is left to do, since it may lose many more nodes meanwhile.
+  broken: Heap<(Int, Int)> = Heap(),
 }
+
+// Choices with one command that could all lead to one another.
+data Group {
+  choices: List<Int>,
+  // How many of their branches lead to unsolved nodes outside the group.
+  open_exits: Int,
+  // Whether one of its nodes has since been solved, which may have cut its cycles.
+  is_broken: Bool = false,
+}
+
+fn is_smaller(a: (Int, Int), b: (Int, Int)) -> Bool { a < b }
 
 fn Solver.is_solved(self, node: Int) -> Bool { @stages.routes[node] is not none }
 
@@ -69,7 +99,7 @@ fn Solver.pass_back(edit self, edit graph: Graph) fails OutOfBudget {
       @open_branches[choice] -= 1
       if @is_solved(from) { continue }
       if @open_branches[choice] > 0 {
-        @helped.push(choice)
+        @help(graph, choice, node)
       } else {
         @last_stage += 1
         @settle(from, Route { length: @last_stage, choice })
@@ -78,7 +108,36 @@ fn Solver.pass_back(edit self, edit graph: Graph) fails OutOfBudget {
   }
 }
 
-// If a node of the group has been solved meanwhile, the next look finds what's left of it.
+// Takes in that a branch of this choice leads to a node that has just been solved.
+fn Solver.help(edit self, graph: Graph, choice: Int, solved: Int) {
+  position = @group_of[choice] else return @helped.push(choice)
+  edit group = @groups[position]
+  if group.is_broken { return }
+  next = graph.choice_for(solved, graph.choices[choice].command)
+  if next is some(other) and @group_of[other] == position {
+    group.is_broken = true
+    @broken.push((group.choices.size, position), is_smaller)
+  } else {
+    group.open_exits -= 1
+    if group.open_exits == 0 { @ready.push_back(position) }
+  }
+}
+
+// Groups these choices, and those that they lead to. A choice that's in a group only leads to
+// others that are, so no new cycle goes through one.
+fn Solver.add_groups(edit self, edit graph: Graph, starts: [Int]) fails OutOfBudget {
+  claim graph.extends(old graph)
+
+  walk = follow(edit graph, @stages.routes, starts, choice => @group_of[choice] is none)
+  for choices in take walk.groups() {
+    for choice in choices { @group_of[choice] = @groups.size }
+    open_exits = open_exit_count(graph, @stages.routes, choices)
+    if open_exits == 0 { @ready.push_back(@groups.size) }
+    @groups.push(Group { choices, open_exits })
+  }
+}
+
+// If a node of the group has been solved meanwhile, what's left of it is grouped again later.
 fn Solver.try_repeat(edit self, edit graph: Graph, promises: NumberedPromises, group: [Int])
     fails OutOfBudget {
   claim graph.extends(old graph)
@@ -97,10 +156,15 @@ fn Solver.try_repeat(edit self, edit graph: Graph, promises: NumberedPromises, g
 // Whether the nodes of these choices have no routes, and each branch that leaves them does have
 // one.
 pub fn is_cornered(graph: Graph, routes: [Route?], group: [Int]) -> Bool {
+  group.all(choice => routes[graph.choices[choice].from] is none)
+    and open_exit_count(graph, routes, group) == 0
+}
+
+fn open_exit_count(graph: Graph, routes: [Route?], group: [Int]) -> Int {
   nodes = Set.of(group.map(choice => graph.choices[choice].from))
-  nodes.all(node => routes[node] is none) and group.all(choice => {
-    graph.choices[choice].branches.all(
-      branch => nodes.has(branch.node) or routes[branch.node] is not none
+  group.sum(choice => {
+    graph.choices[choice].branches.count(
+      branch => routes[branch.node] is none and not nodes.has(branch.node)
     )
   })
 }
@@ -109,8 +173,14 @@ pub fn is_cornered(graph: Graph, routes: [Route?], group: [Int]) -> Bool {
 // command is sent again, by their positions here.
 pub data Walk { choices: Set<Int>, links: digraph.Graph }
 
-// Starts at these choices, and keeps to the command of each for as long as no route is reached.
-pub fn follow(edit graph: Graph, routes: [Route?], starts: [Int]) -> Walk fails OutOfBudget {
+// Starts at these choices, and keeps to the command of each for as long as no route is reached
+// and the next choice is wanted.
+pub fn follow(
+  edit graph: Graph,
+  routes: [Route?],
+  starts: [Int],
+  is_wanted: pure fn(Int) -> Bool,
+) -> Walk fails OutOfBudget {
   claim graph.extends(old graph)
 
   var choices = Set.of(starts.filter(choice => routes[graph.choices[choice].from] is none))
@@ -121,6 +191,7 @@ pub fn follow(edit graph: Graph, routes: [Route?], starts: [Int]) -> Walk fails 
     for branch in graph.choices[at].branches {
       if routes[branch.node] is not none { continue }
       next = graph.choice_for(branch.node, graph.choices[at].command) else continue
+      if not is_wanted(next) { continue }
       choices.add(next)
       links.add(choices.position(next) else panic("it has just been added"))
     }

@@ -44,6 +44,12 @@ test "a repeat may stop short of a node where its command is forbidden, once tha
   expect stages.routes[root] == Route { length: 2, choice: graph.choice_for(root, 0) }
 }
 
+test "what's left of a cycle may be a repeat, once another command has solved one of its nodes" {
+  // Command 0 goes round states 0 and 1, but from 1 it may also go to 2, which is a dead end.
+  (_, stages) = stages_of([[[0, 1], []], [[0, 2, 3], [1, 3]], [[], []]])
+  expect stages.routes.map(route => route?.length) == [2, 1, none, 0]
+}
+
 test "a long run of repeats costs the same for each" {
   count = each(1, 10, 10_000)
   moves = List.filled_by(count, from => {

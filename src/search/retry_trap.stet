@@ -23,7 +23,8 @@ pub fn build(edit graph: Graph, promises: NumberedPromises, routes: [Route?]) ->
   claim graph.extends(old graph)
 
   var trap = RetryTrap { nodes: routes.map(route => route is none) }
-  walk = repeats.follow(edit graph, routes, List.filled_by(graph.choices.size, choice => choice))
+  choices = List.filled_by(graph.choices.size, choice => choice)
+  walk = repeats.follow(edit graph, routes, choices, _ => true)
   for group in walk.groups() {
     if not repeats.is_cornered(graph, routes, group) { continue }
     :unsure(cycle) =
