@@ -40,9 +40,10 @@ None.
 - A goal that names a state that isn't described fails, and an empty `:reach` is never met.
 - A goal that's already met is found with no commands, even on a budget of 0.
 - A search depends only on the description, its promises, the possible states, the goal and the
-  budget, so it always gives the same answer. Which of several equally good ways it picks isn't
-  promised.
-- A plan is as long as its longest branch, and every command costs the same.
+  budget, so it always gives the same answer. Beyond rule 14, which of several equally short ways it
+  picks isn't promised.
+- A plan is as long as its longest branch, and every command costs the same. `is_shortest` is only
+  about length, so it may be true on a budget that's too small for rule 14.
 - `advise` may skip steps of a plan or a sequence once the reports have made them needless. Of
   equally near steps of a plan to identify, it takes one that only asks in the states now possible.
 - A device has left a passing state once a drift or a move takes it to another, even if it's back

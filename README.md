@@ -256,7 +256,7 @@ status: ready
 Given enough budget, you get a shortest plan without repeats if there is one. So the search goes on
 after it has a plan that repeats, and returns that one if the budget runs out. Looking for repeats
 counts against the budget too, so this search may need a few times as much as `find_plan`. Three
-axes as one device of 64 states need about 15,000 units, and a wheel that may jam about 30 for each
+axes as one device of 64 states need about 20,000 units, and a wheel that may jam about 30 for each
 position. Polling a timer that tells its seconds takes about 15 for each state that the plan's steps
 list, or 230,000 for three minutes. The default budget found plans for random devices of 1,000 states
 whose commands may all need retrying (bench/main.stet).
@@ -344,7 +344,8 @@ For `find_plan` and `find_sequence`:
 - That `is_shortest` is right.
 - That a larger budget never gives a worse answer, and that the same possible states always give the
   same one, on random devices of up to six states.
-- That a search stops soon after it has ruled out a shorter way.
+- That a search to reach a goal stops soon after it has ruled out a shorter way. One to identify may
+  go a command deeper, to look for an equally short plan that only asks.
 
 The first two are compared with models on random devices of up to 16 states, and with known answers
 on larger searches, of up to 184,756 sets of states. That time and memory are in proportion to the
@@ -354,5 +355,9 @@ For `find_retry_plan`, the verdict, `is_shortest`, the choice of a plan without 
 of repeats and the advice after a timeout or a gap are compared with a model on random devices of up
 to six states. On those, it's also tested that a larger budget never gives a worse answer. That
 looking for repeats pays for all its work is only tested, on a few devices. Nothing is proved about
-how much budget it needs, which can be far more than it takes to visit every set of states (see
-REVIEWS.md).
+how much budget it needs. That's tested on random timers and wheels, but may be far more than it takes
+to visit every set of states, if a large cycle of them can only be solved a piece at a time.
+
+That neither a plan to identify nor its advice does more than ask without need is compared with a
+model on random devices of up to seven states. That relays get no needless command is tested on
+random banks, patterns and starts.
