@@ -3,22 +3,18 @@ import random { Rng }
 import recovery { Goal, Move, Tracker }
 import ./model { Machine, numbers }
 import ./survey
-import ./promising_devices { Device, TextMove, TextTracker, move, status }
+import ./promising_devices { Device, TextTracker, aborts, job, move }
 
 // The commands of a shortest plan's steps, on which both searches that branch have to agree.
-fn commands_to(tracker: TextTracker, goal: Goal<Text>) -> List<Text> {
-  :found(plan) = tracker.find_plan(goal) else panic("there's a plan")
-  :found(retrying) = tracker.find_retry_plan(goal) else panic("there's a plan")
+fn commands_to(
+  tracker: TextTracker,
+  goal: Goal<Text>,
+  budget: Size = recovery.default_budget,
+) -> List<Text> {
+  :found(plan) = tracker.find_plan(goal, budget) else panic("there's a plan")
+  :found(retrying) = tracker.find_retry_plan(goal, budget) else panic("there's a plan")
   expect plan.is_shortest and retrying.is_shortest and "{retrying}" == "{plan}"
   plan.steps.filter_map(step => step.action.command())
-}
-
-fn aborts(states: List<Text>) -> List<TextMove> {
-  states.map(state => move(state, "abort", "ok", "idle"))
-}
-
-fn job() -> Device {
-  Device { moves: status(["idle", "running"]) + aborts(["idle", "running"]) }
 }
 
 test "a job is asked for its state and not aborted, whichever command is listed first" {
@@ -28,6 +24,14 @@ test "a job is asked for its state and not aborted, whichever command is listed 
   expect commands_to(tracker, :identify) == ["status"]
   expect commands_to(tracker, :reach(["idle"])) == ["abort"]
   expect tracker.find_sequence(:identify) is :found(sequence) and sequence.commands == ["abort"]
+}
+
+test "a job is aborted on a budget that's too small to ask, and that plan is called shortest too" {
+  tracker = job().tracker()
+  expect tracker.find_plan(:identify, 3) is :exhausted
+  expect tracker.find_retry_plan(:identify, 3) is :exhausted
+  (budget, command): (Size, Text) = each((4, "abort"), (7, "abort"), (8, "status"))
+  expect commands_to(tracker, :identify, budget) == [command]
 }
 
 test "a job that has to be unlocked first is then asked" {

@@ -139,6 +139,28 @@ test "a late reply is refused once the device may have drifted to a state that w
   expect is_among(tracker, ["homing", "ready"])
 }
 
+test "a late ok is refused after a poll that says homing, and taken after one that says ready" {
+  var homing = axis().seen(["unhomed"])
+  homing.report(:timed_out("home"))
+  var ready = copy homing
+
+  homing.report(:replied("status", "homing"))
+  expect homing.report_late("home", "ok") fails :refused
+  expect is_among(homing, ["homing", "ready"])
+
+  ready.report(:replied("status", "ready"))
+  ready.report_late("home", "ok")
+  expect ready.state() == "ready"
+}
+
+test "a late reply to a forbidden command that has no move is taken, and rules nothing out" {
+  var tracker = modem().seen(["up"])
+  tracker.report(:timed_out("dial"))
+  expect is_among(tracker, ["down", "up"])
+  tracker.report_late("dial", "busy")
+  expect is_among(tracker, ["down", "up"])
+}
+
 test "a late reply is refused once a later command may have moved the device" {
   report: TextReport = each(
     :replied("next", "ok"),

@@ -1,5 +1,6 @@
-import recovery { Description, Goal, Tracker }
+import recovery { Description, Drift, Goal, Tracker }
 import ./devices { State, fuse, laser, laser_in }
+import ./promising_devices { Device, move, status }
 
 test "a plan identifies the state by branching on replies" {
   :found(plan) = Tracker.new(laser()).find_plan(:identify) else panic("there's a plan")
@@ -22,6 +23,26 @@ test "a goal that's already met needs no commands and no budget" {
 test "a state that the device may drift out of can't be reached for sure" {
   expect laser_in([:armed]).find_plan(:reach([:running])) is :impossible
   expect laser_in([:armed]).find_plan(:reach([])) is :impossible
+}
+
+test "a state with a watchdog can only be a goal together with the state that it drifts to" {
+  states: List<Text> = ["idle", "armed"]
+  watched = Device {
+    moves: status(states) + states.map(state => move(state, "arm", "ok", "armed")),
+    drifts: [Drift { from: "armed", to: "idle" }],
+  }
+
+  var tracker = watched.tracker()
+  tracker.report(:replied("status", "armed"))
+  expect tracker.possible == Set.of(states)
+  expect tracker.find_plan(:reach(["armed"])) is :impossible
+  expect tracker.find_sequence(:reach(["armed"])) is :impossible
+  expect tracker.find_retry_plan(:reach(["armed"])) is :impossible
+
+  either: Goal<Text> = :reach(["armed", "idle"])
+  expect tracker.find_plan(either, 0) is :found(plan) and plan.max_commands() == 0
+  expect tracker.find_sequence(either, 0) is :found(sequence) and sequence.commands.is_empty()
+  expect tracker.find_retry_plan(either, 0) is :found(retrying) and retrying.max_commands() == 0
 }
 
 test "a budget that's too small is exhausted, whether or not there's a way" {

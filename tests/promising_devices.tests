@@ -41,6 +41,15 @@ pub fn status(states: List<Text>) -> List<TextMove> {
   states.map(state => move(state, "status", state, state))
 }
 
+// A command that answers ok and goes to idle.
+pub fn aborts(states: List<Text>) -> List<TextMove> {
+  states.map(state => move(state, "abort", "ok", "idle"))
+}
+
+pub fn job() -> Device {
+  Device { moves: aborts(["idle", "running"]) + status(["idle", "running"]) }
+}
+
 pub fn axis() -> Device {
   Device {
     moves: status(["unhomed", "homing", "ready", "fault"]) + [

@@ -2,6 +2,7 @@
 import recovery { Description, Move, Report, Tracker }
 import ./devices { ring }
 import ./model { Machine, numbers }
+import ./promising_devices { Device, aborts }
 
 // Following each copy from each state would take far longer than a test may.
 test "a gap can list a command for each time that it was sent" {
@@ -55,4 +56,17 @@ test "repeats in a description's names or in a goal change nothing, and cost no 
   :found(plan) = tracker.find_plan(:reach(padded(numbers(state_count - 1))), 2 * state_count)
     else panic("the budget pays to try command 0, and to follow its moves")
   expect plan.max_commands() == 1 and tracker.advise(plan) == :send(0)
+}
+
+test "a search pays for each copy of a move, and finds the same plan" {
+  moves = aborts(["idle", "running"])
+  (device, budget): (Device, Size) =
+    each((Device { moves }, 4), (Device { moves: moves + moves }, 6))
+  tracker = device.tracker()
+  expect tracker.find_plan(:reach(["idle"]), budget - 1) is :exhausted
+  :found(plan) = tracker.find_plan(:reach(["idle"]), budget) else panic("there's a plan")
+  expect "{plan}" == """
+    0. in idle or running: send abort; ok -> 1
+    1. in idle: done
+    """
 }

@@ -1,5 +1,5 @@
 import recovery { Drift, Goal, RetryPlan }
-import ./promising_devices { Device, TextTracker, axis, modem, move, status }
+import ./promising_devices { Device, TextTracker, axis, job, modem, move, status }
 
 fn plan_to(tracker: TextTracker, target: Text) -> RetryPlan<Text, Text, Text> {
   :found(plan) = tracker.find_retry_plan(:reach([target])) else panic("there's a plan")
@@ -122,6 +122,36 @@ test "a wait isn't sure to end if the device can be back in its passing state fo
   expect plan_to(oven.seen(["heating"]), "loaded").repeats()
   oven.drifts.push(Drift { from: "hot", to: "heating" })
   expect is_impossible(oven.seen(["heating"]), "loaded")
+}
+
+test "two questions in turn aren't a repeat, though their replies can identify the state" {
+  states: List<Text> = ["running", "done", "failed"]
+  var task = Device { moves: [], passing: ["running"] }
+  for ending in states[1..] {
+    task.drifts.push(Drift { from: "running", to: ending })
+    for state in states {
+      task.moves.push(move(state, "is_{ending}", if state == ending { "yes" } else { "no" }, state))
+    }
+  }
+
+  var tracker = task.tracker()
+  expect tracker.find_retry_plan(:identify) is :impossible
+  tracker.report(:replied("is_done", "no"))
+  tracker.report(:replied("is_failed", "no"))
+  expect tracker.possible == Set.of(states)
+  tracker.report(:replied("is_done", "yes"))
+  expect tracker.state() == "done"
+}
+
+test "timeouts can keep the advice at send, whatever maximum the plan states" {
+  var tracker = job().tracker()
+  plan = plan_to(tracker, "idle")
+  expect plan.max_commands() == 1
+  for _ in 0..1_000 { tracker.report(:timed_out("abort")) }
+  expect tracker.possible == Set.of<Text>(["idle", "running"])
+  expect tracker.advise_retry(plan) == :send("abort")
+  tracker.report(:delivered("abort"))
+  expect tracker.advise_retry(plan) == :done
 }
 
 test "a goal that's already met needs no budget, and one with a misspelled state fails" {
