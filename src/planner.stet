@@ -72,24 +72,7 @@ fn numbered<S: Key + Copy + Owned, C: Key + Copy + Owned, R: Key + Copy + Owned>
   names = device.names
   targets = if goal is :reach(listed) { Set.of(listed) } else { names.states }
   states = names.states.map(state => numbered_state(device, state, replies, targets.has(state)))
-  Problem {
-    undoing: undoing_commands(states),
-    states,
-    command_count: names.commands.size,
-    must_identify: goal is :identify,
-  }
-}
-
-fn undoing_commands(states: [NumberedState]) -> Set<Int> {
-  var commands = Set<Int>()
-  for state in states {
-    if not state.is_target { continue }
-    for command, outcomes in state.outcomes {
-      if outcomes.any(outcome => not states[outcome.to].is_target) { commands.add(command) }
-    }
-  }
-
-  commands
+  Problem { states, command_count: names.commands.size, must_identify: goal is :identify }
 }
 
 fn numbered_state<S: Key + Copy + Owned, C: Key + Copy + Owned, R: Key + Copy + Owned>(

@@ -11,13 +11,7 @@ pub data NumberedState {
 }
 
 // The goal is a set with only targets in it, and with only one state if `must_identify` is true.
-pub data Problem {
-  states: List<NumberedState>,
-  command_count: Size,
-  must_identify: Bool,
-  // The commands that can take a target to a state that isn't one.
-  undoing: Set<Int> = Set(),
-}
+pub data Problem { states: List<NumberedState>, command_count: Size, must_identify: Bool }
 
 // Only a search that allows repeats is given these.
 pub data NumberedPromises { passing: Set<u32> = Set(), setbacks: Set<Setback> = Set() }
@@ -38,6 +32,19 @@ pub fn Problem.allows(self, states: [u32], command: Int) -> Bool {
 // Whether all of the command's moves from these states stay where they are.
 pub fn Problem.only_asks(self, states: [u32], command: Int) -> Bool {
   states.all(state => @states[state].outcomes[command].all(outcome => outcome.to == state))
+}
+
+// The commands that can take a target to a state that isn't one.
+pub fn Problem.undoing_commands(self) -> Set<Int> {
+  var commands = Set<Int>()
+  for state in @states {
+    if not state.is_target { continue }
+    for command, outcomes in state.outcomes {
+      if outcomes.any(outcome => not @states[outcome.to].is_target) { commands.add(command) }
+    }
+  }
+
+  commands
 }
 
 // All that a command can do from these states.

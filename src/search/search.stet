@@ -106,10 +106,11 @@ type Explorer {
 }
 
 fn Explorer.new(posed: Problem, take dive: Dive) -> Explorer {
+  undoing = posed.undoing_commands()
   Explorer {
     sweep: Sweep.new(),
     dive,
-    careful_dive: if posed.undoing.is_empty() { none } else { Dive.avoiding(posed.undoing) },
+    careful_dive: if undoing.is_empty() { none } else { Dive.avoiding(undoing) },
   }
 }
 
