@@ -22,6 +22,9 @@ pub type Dive {
   // The choices that may lead straight back to their own node, but are sure to stop doing so.
   repeats: Set<Int> = Set(),
   avoided_commands: Set<Int> = Set(),
+  is_stopped: Bool = false,
+  // What its steps have cost.
+  pub readonly work: Int = 0,
 }
 
 // Given promises, its route may have repeats of a single node, as most polls and retries are.
@@ -29,13 +32,29 @@ pub fn Dive.new(take promises: NumberedPromises? = none) -> Dive { Dive { promis
 
 pub fn Dive.avoiding(take commands: Set<Int>) -> Dive { Dive { avoided_commands: commands } }
 
+// The work that it has done still counts against its share.
+pub fn Dive.restart_without_repeats(edit self) {
+  self = Dive { avoided_commands: @avoided_commands, work: @work }
+}
+
+pub fn Dive.stop(edit self) { @is_stopped = true }
+
 pub fn Dive.has_found_route(self) -> Bool { @solved.has(root) }
 
-pub fn Dive.is_over(self) -> Bool {
-  @has_found_route() or (@opened.has(root) and @queue.is_empty())
+// Whether it has more to do, and hasn't gone over this share of the work.
+pub fn Dive.wants_turn(self, share: Int) -> Bool { @work <= share and not @is_over() }
+
+fn Dive.is_over(self) -> Bool {
+  @is_stopped or @has_found_route() or (@queue.is_empty() and @opened.has(root))
 }
 
 pub fn Dive.step(edit self, edit graph: Graph) fails OutOfBudget {
+  before = graph.work
+  @try_next_attempt(edit graph)
+  @work += graph.work - before
+}
+
+fn Dive.try_next_attempt(edit self, edit graph: Graph) fails OutOfBudget {
   Entry { attempt, .. } = @queue.pop(is_sooner) else return @open(edit graph, root)
   choice = graph.choices[attempt.choice]
   if @solved.has(choice.from) { return }

@@ -17,7 +17,7 @@ pub fn solve(edit graph: Graph) -> Verdict {
   claim graph.extends(old graph)
   claim if result is :exhausted { Graph.spend failed OutOfBudget }
 
-  var explorer = Explorer.new(graph.problem, Dive.new()), has_run_out = false
+  var explorer = Explorer.new(graph.problem), has_run_out = false
 
   // What was explored before the budget ran out may be enough, so it's judged like any other graph.
   explorer.explore(edit graph) catch OutOfBudget {} { has_run_out = true }
@@ -26,7 +26,7 @@ pub fn solve(edit graph: Graph) -> Verdict {
     return if has_run_out { :exhausted } else { :impossible(routes.map(other => other is none)) }
   }
 
-  :found(Solution { is_shortest: explorer.sweep.rules_out_less_than(route.length), routes })
+  :found(Solution { is_shortest: explorer.is_shortest(route), routes })
 }
 
 pub data RetrySolution { stages: Stages, is_shortest: Bool }
@@ -39,7 +39,7 @@ pub fn solve_with_repeats(edit graph: Graph, promises: NumberedPromises) -> Retr
   claim graph.extends(old graph)
   claim if result is :exhausted { Graph.spend failed OutOfBudget }
 
-  var explorer = Explorer.new(graph.problem, Dive.new(promises))
+  var explorer = Explorer.new(graph.problem, promises)
   var latest: Stages? = none
   var has_run_out = false
   explore_with_repeats(edit graph, promises, edit explorer, edit latest) catch OutOfBudget {} {
@@ -48,7 +48,7 @@ pub fn solve_with_repeats(edit graph: Graph, promises: NumberedPromises) -> Retr
 
   routes = graph.routes()
   if routes[root] is some(route) {
-    is_shortest = explorer.sweep.rules_out_less_than(route.length)
+    is_shortest = explorer.is_shortest(route)
     return :found(RetrySolution { stages: Stages { routes }, is_shortest })
   }
 
@@ -77,9 +77,7 @@ fn explore_with_repeats(
     if latest is some(stages) and stages.has_route() { continue }
     if (explorer.is_look_due() or explorer.is_over()) and graph.routes()[root] is none {
       stages = repeats.solve(edit graph, promises)
-
-      // From here on, only a route without repeats is of any use.
-      if stages.has_route() { explorer.dive = Dive.new() }
+      if stages.has_route() { explorer.give_up_repeats() }
       latest = stages
     }
   }
@@ -87,36 +85,42 @@ fn explore_with_repeats(
 
 // Looks for a shortest route, a turn at a time.
 //
-// The sweep and the dives share the work evenly, so that none can starve another. Their turns don't
-// depend on the budget, so a larger one never gives a worse answer.
+// A sweep and two dives share the work, so that none can starve another. Their turns don't depend
+// on the budget, so a larger one never gives a worse answer.
 type Explorer {
   sweep: Sweep,
   // This one stops as soon as there's any route.
-  dive: Dive,
-  // Switching a relay on rules out as many states as switching it off, so that dive may well head
-  // away from the goal. This one avoids the commands that can undo the goal, if there are any. It
-  // goes on until it has a route of its own, which is often shorter.
-  careful_dive: Dive?,
-  // The work of all the turns, and that of each dive's.
-  work: Int = 0,
-  dive_work: Int = 0,
-  careful_work: Int = 0,
+  quick_dive: Dive,
+  // Switching a relay on rules out as many states as switching it off, so the quick dive may well
+  // head away from the goal. This one avoids the commands that can undo the goal. It goes on until
+  // it has a route of its own, which is often shorter.
+  careful_dive: Dive,
+  // The length of the root's route at the latest look.
   best: Size? = none,
+  // The work at which the next look is due.
   next_look: Int = 0,
 }
 
-fn Explorer.new(posed: Problem, take dive: Dive) -> Explorer {
+type Turn = look | sweep | quick_dive | careful_dive
+
+// Given promises, the quick dive may settle for a route with repeats.
+fn Explorer.new(posed: Problem, take promises: NumberedPromises? = none) -> Explorer {
   undoing = posed.undoing_commands()
-  Explorer {
-    sweep: Sweep.new(),
-    dive,
-    careful_dive: if undoing.is_empty() { none } else { Dive.avoiding(undoing) },
-  }
+  var careful_dive = Dive.avoiding(undoing)
+
+  // With nothing to avoid, there's no call for a second dive.
+  if undoing.is_empty() { careful_dive.stop() }
+  Explorer { sweep: Sweep.new(), quick_dive: Dive.new(promises), careful_dive }
 }
 
 fn Explorer.explore(edit self, edit graph: Graph) fails OutOfBudget {
   while not @is_over() { @take_turn(edit graph) }
 }
+
+// From here on, only a route without repeats is of any use.
+fn Explorer.give_up_repeats(edit self) { @quick_dive.restart_without_repeats() }
+
+fn Explorer.is_shortest(self, route: Route) -> Bool { @sweep.rules_out_less_than(route.length) }
 
 // Whether the graph is known to have a best route, or there's nothing left to explore.
 fn Explorer.is_over(self) -> Bool {
@@ -128,29 +132,38 @@ fn Explorer.is_over(self) -> Bool {
 
 // Looking for routes reads the whole graph, so it waits until the work has doubled or a dive has
 // found one.
-fn Explorer.is_look_due(self) -> Bool { @work >= @next_look }
+fn Explorer.is_look_due(self) -> Bool { @work() >= @next_look }
+
+fn Explorer.work(self) -> Int { @sweep.work + @quick_dive.work + @careful_dive.work }
+
+// The quick dive may do as much work as the sweep, and the careful one as much as the average of
+// those two. So each has a third while they all go on.
+fn Explorer.next_turn(self) -> Turn {
+  if @is_look_due() { return :look }
+  if @quick_dive.wants_turn(share: @sweep.work) { return :quick_dive }
+  if @careful_dive.wants_turn(share: (@sweep.work + @quick_dive.work) / 2) { return :careful_dive }
+  :sweep
+}
 
 fn Explorer.take_turn(edit self, edit graph: Graph) fails OutOfBudget {
   claim graph.extends(old graph)
 
-  before = graph.work
-  if @is_look_due() {
-    @best = graph.routes()[root]?.length
-    @next_look = 2 * @work + 1
-  } else if @best is none and not @dive.is_over() and 2 * @dive_work <= @work - @careful_work {
-    @dive.step(edit graph)
-    @dive_work += graph.work - before
-    if @dive.has_found_route() { @next_look = 0 }
-  } else if 3 * @careful_work <= @work and edit @careful_dive is some(careful) {
-    careful.step(edit graph)
-    @careful_work += graph.work - before
-    if careful.has_found_route() { @next_look = 0 }
-    if careful.is_over() { @careful_dive = none }
-  } else {
-    @sweep.step(edit graph)
+  turn = @next_turn()
+  match turn {
+    :look => @look(graph)
+    :sweep => @sweep.step(edit graph)
+    :quick_dive | :careful_dive => {
+      edit diver = if turn is :quick_dive { @quick_dive } else { @careful_dive }
+      diver.step(edit graph)
+      if diver.has_found_route() { @next_look = 0 }
+    }
   }
+}
 
-  @work += graph.work - before
+fn Explorer.look(edit self, graph: Graph) {
+  @best = graph.routes()[root]?.length
+  @next_look = 2 * @work() + 1
+  if @best is not none { @quick_dive.stop() }
 }
 
 // A breadth-first walk from the root. It keeps each node that's waiting beside its distance.
@@ -159,6 +172,8 @@ type Sweep {
   seen: Set<Int>,
   // One that may lead straight back to its node doesn't count, since it's on no route.
   has_met_question: Bool = false,
+  // What its steps have cost.
+  work: Int = 0,
 }
 
 fn Sweep.new() -> Sweep {
@@ -168,6 +183,8 @@ fn Sweep.new() -> Sweep {
 }
 
 fn Sweep.step(edit self, edit graph: Graph) fails OutOfBudget {
+  before = graph.work
+
   // The node stays in the queue until it's expanded, in case the budget runs out first.
   (node, distance) = @waiting[0]
   if not graph.node(node).is_goal {
@@ -181,6 +198,7 @@ fn Sweep.step(edit self, edit graph: Graph) fails OutOfBudget {
   }
 
   _ = @waiting.pop_front()
+  @work += graph.work - before
 }
 
 fn Sweep.has_seen_all(self) -> Bool { @waiting.is_empty() }
