@@ -4,6 +4,7 @@ pub module
 
 part proofs/following, proofs/late, proofs/retrying, proofs/searching, proofs/tracking
 
+import ./src/choosing
 import ./src/description
 import ./src/device { Device }
 import ./src/plan as plans
@@ -354,12 +355,11 @@ pub fn Tracker.advise(self, plan: Plan<S, C, R>) -> Advice<C> {
     (result is :off_plan) == not any step in plan.steps { step.possible.has_all(@possible) }
   }
 
-  if plans.Finish.of(plan.goal).is_reached(@possible) { return :done }
-  position = plans.position_for(@device, plan, @possible) else return :off_plan
-  command = plan.steps[position].action.command() else return :off_plan
-
-  // The plan may have been made for another device.
-  if @is_safe(command) { :send(command) } else { :off_plan }
+  match choosing.next(@device, plan.goal, plan.steps, @possible) {
+    :send(command, _) => :send(command)
+    :done => :done
+    :off_plan => :off_plan
+  }
 }
 
 // Like `advise`, for a plan that may repeat.
@@ -376,13 +376,15 @@ pub fn Tracker.advise_retry(self, plan: RetryPlan<S, C, R>) -> RetryAdvice<C> {
     (result is :off_plan) == not any step in plan.steps { step.possible.has_all(@possible) }
   }
 
-  if plans.Finish.of(plan.goal).is_reached(@possible) { return :done }
-  position = retry_plans.position_for(@device, plan, @possible) else return :off_plan
-  command = plan.steps[position].action.command() else return :off_plan
-
-  // The plan may have been made for another device.
-  if not @is_safe(command) { return :off_plan }
-  if plan.steps[position].is_repeat { :repeat(command) } else { :send(command) }
+  match choosing.next(@device, plan.goal, plan.steps, @possible) {
+    :send(command, position) => if plan.steps[position].is_repeat {
+      :repeat(command)
+    } else {
+      :send(command)
+    }
+    :done => :done
+    :off_plan => :off_plan
+  }
 }
 
 fn Tracker.check_names(edit self, report: Report<S, C, R>) fails ReportError<S, C, R> {

@@ -37,7 +37,9 @@ fn finishes_in_time(
       step.commands_left <= plan.max_commands() - sent and step.possible.has_all(tracker.possible)
     }
 
-    spec step = plan.steps[plans.position_for(tracker.device, plan, tracker.possible) else 0]
+    spec step = plan.steps[
+      choosing.position_for(tracker.device, plan.goal, plan.steps, tracker.possible) else 0
+    ]
     prove step.possible.has_all(tracker.possible)
     prove if step.action is :done { plans.is_met(plan.goal, tracker.possible) }
     prove if step.action.command() is some(command) { tracker.is_safe(command) }

@@ -29,7 +29,9 @@ fn only_repeats_go_on(
         <= plan.steps[0].stage + if is_repeating(plan.steps[position], last) { 1 } else { 0 }
     invariant plan.repeats() or fresh == sent
 
-    spec step = plan.steps[retry_plans.position_for(tracker.device, plan, tracker.possible) else 0]
+    spec step = plan.steps[
+      choosing.position_for(tracker.device, plan.goal, plan.steps, tracker.possible) else 0
+    ]
     prove step.possible.has_all(tracker.possible)
     prove if step.action is :done { plans.is_met(plan.goal, tracker.possible) }
     advice = tracker.advise_retry(plan)
@@ -107,7 +109,8 @@ fn only_waits_and_setbacks_go_on(
     )
     invariant 0 <= strides and plan.steps[position].stage <= plan.steps[0].stage
 
-    spec advised = retry_plans.position_for(tracker.device, plan, tracker.possible) else 0
+    spec advised =
+      choosing.position_for(tracker.device, plan.goal, plan.steps, tracker.possible) else 0
     prove plan.steps[advised].possible.has_all(tracker.possible)
     prove if plan.steps[advised].action is :done { plans.is_met(plan.goal, tracker.possible) }
     advice = tracker.advise_retry(plan)

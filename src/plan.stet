@@ -71,48 +71,6 @@ pub fn step_line<S: Key + Shown, C: Shown, R: Key + Shown>(
   "{position}. in {possible.map(state => "{state}").join(" or ")}: {what}"
 }
 
-// Of the steps that allow for all these states, the one that's nearest the end. A question wins a
-// tie, since a step that's meant for more states may change the state where these needn't.
-pub fn position_for<S: Key + Copy + Owned, C: Key + Copy + Owned, R: Key + Copy + Owned>(
-  device: Device<S, C, R>,
-  plan: Plan<S, C, R>,
-  possible: Set<S>,
-) -> Size? {
-  claim if result is some(position) {
-    position < plan.steps.size and plan.steps[position].possible.has_all(possible)
-  }
-
-  claim every step in plan.steps {
-    if step.possible.has_all(possible) {
-      result is some(position) and plan.steps[position].commands_left <= step.commands_left
-    }
-  }
-
-  var nearest: Size? = none
-  for position, step in plan.steps {
-    gain = if nearest is some(other) {
-      plan.steps[other].commands_left - step.commands_left
-    } else {
-      1
-    }
-
-    if gain < 0 or not step.possible.has_all(possible) { continue }
-    if gain > 0 or is_question(device, plan.goal, possible, step.action) { nearest = position }
-  }
-
-  nearest
-}
-
-// Whether the goal is to identify the state, and the action only asks in these states.
-pub fn is_question<S: Key + Copy + Owned, C: Key + Copy + Owned, R: Key + Copy + Owned>(
-  device: Device<S, C, R>,
-  goal: Goal<S>,
-  possible: Set<S>,
-  action: Action<C, R>,
-) -> Bool {
-  goal is :identify and action.command() is some(command) and device.only_asks(possible, command)
-}
-
 // Makes a plan of these steps, if they safely take the device from any state in `start` to the
 // goal.
 pub fn checked<S: Key + Copy + Owned, C: Key + Copy + Owned, R: Key + Copy + Owned>(

@@ -2,7 +2,7 @@
 // user gets it.
 import ./description { Move }
 import ./device { Device }
-import ./plan { Action, Finish, Goal, is_met, is_question, step_line }
+import ./plan { Action, Finish, Goal, is_met, step_line }
 import ./promises { Promises }
 
 pub data RetryStep<S: Key + Copy + Owned, C: Key + Copy + Owned, R: Key + Copy + Owned> {
@@ -54,32 +54,6 @@ RetryPlan<S: Key + Copy + Owned + Shown, C: Key + Copy + Owned + Shown, R: Key +
 
     lines.join("\n")
   }
-}
-
-// Of the steps that allow for all these states, one with the lowest stage. A question wins a tie.
-pub fn position_for<S: Key + Copy + Owned, C: Key + Copy + Owned, R: Key + Copy + Owned>(
-  device: Device<S, C, R>,
-  plan: RetryPlan<S, C, R>,
-  possible: Set<S>,
-) -> Size? {
-  claim if result is some(position) {
-    position < plan.steps.size and plan.steps[position].possible.has_all(possible)
-  }
-
-  claim every step in plan.steps {
-    if step.possible.has_all(possible) {
-      result is some(position) and plan.steps[position].stage <= step.stage
-    }
-  }
-
-  var lowest: Size? = none
-  for position, step in plan.steps {
-    gain = if lowest is some(other) { plan.steps[other].stage - step.stage } else { 1 }
-    if gain < 0 or not step.possible.has_all(possible) { continue }
-    if gain > 0 or is_question(device, plan.goal, possible, step.action) { lowest = position }
-  }
-
-  lowest
 }
 
 // Makes a plan of these steps, if they safely take a device that keeps its promises from any state
