@@ -10,9 +10,9 @@ import ./retry_plan { RetryPlan, RetryStep }
 import ./search/ending { Link, Point }
 import ./search/graph { Branch, Graph, Route, is_real, root }
 import ./search/problem { NumberedPromises, NumberedState, Outcome, Problem, Setback, has, has_all }
-import ./search/repeats { Stages }
 import ./search/retry_trap { RetryTrap }
 import ./search/search
+import ./search/stages { StagedRoute, Stages }
 import ./search/trap
 
 pub type Search<T> =
@@ -52,8 +52,7 @@ pub fn find<S: Key + Copy + Owned, C: Key + Copy + Owned, R: Key + Copy + Owned>
     }
     :exhausted => :exhausted
     :found(solution) => {
-      nodes = nodes_on_route(graph, solution.routes)
-      steps = steps_of(device, graph, solution.routes, nodes, replies)
+      steps = steps_of(device, graph, solution.routes, replies)
       :found(
         plan.checked(device, start, goal, steps, solution.is_shortest)
           else panic("the search found a plan that fails its check")
@@ -117,43 +116,64 @@ fn steps_of<S: Key + Copy + Owned, C: Key + Copy + Owned, R: Key + Copy + Owned>
   device: Device<S, C, R>,
   graph: Graph,
   routes: [Route?],
-  nodes: Set<Int>,
   replies: Replies,
 ) -> List<Step<S, C, R>> {
-  names = device.names
+  passed = nodes_on_route(graph, node => route_from(routes, node).choice)
+  nodes = Set.of(passed.sorted_by(node => -route_from(routes, node).length))
   nodes.map(node => {
-    route = route_from(routes, node)
-    possible = Set.of(graph.states(node).map(state => copy names.states.key_at(state)))
-    chosen = route.choice else return Step { possible, commands_left: 0, action: :done }
-    choice = graph.choices[chosen]
-    command = copy names.commands.key_at(choice.command)
-    next = choice.branches.map(
-      branch => (copy names.replies.key_at(branch.reply), Size(number_of(nodes, branch.node)))
-    )
-    action: Action<C, R> = match replies {
-      :used => :branch(command, Map.of_pairs(next))
-      :ignored => :send(command, next[0].1)
+    Route { length, choice } = route_from(routes, node)
+    Step {
+      possible: named_states(device, graph, node),
+      commands_left: length,
+      action: action_for(device, graph, choice, nodes, replies),
     }
-
-    Step { possible, commands_left: route.length, action }
   })
 }
 
-// The nodes that the root's route passes through, farthest from the goal first.
-fn nodes_on_route(graph: Graph, routes: [Route?]) -> Set<Int> {
+fn named_states<S: Key + Copy + Owned, C: Key + Copy + Owned, R: Key + Copy + Owned>(
+  device: Device<S, C, R>,
+  graph: Graph,
+  node: Int,
+) -> Set<S> {
+  Set.of(graph.states(node).map(state => copy device.names.states.key_at(state)))
+}
+
+// Each step has the same position in the plan as its node has in `nodes`.
+fn action_for<S: Key + Copy + Owned, C: Key + Copy + Owned, R: Key + Copy + Owned>(
+  device: Device<S, C, R>,
+  graph: Graph,
+  chosen: Int?,
+  nodes: Set<Int>,
+  replies: Replies,
+) -> Action<C, R> {
+  names = device.names
+  number = chosen else return :done
+  choice = graph.choices[number]
+  command = copy names.commands.key_at(choice.command)
+  next = choice.branches.map(
+    branch => (copy names.replies.key_at(branch.reply), Size(number_of(nodes, branch.node)))
+  )
+  match replies {
+    :used => :branch(command, Map.of_pairs(next))
+    :ignored => :send(command, next[0].1)
+  }
+}
+
+// The nodes that the root's route passes through, if it makes these choices.
+fn nodes_on_route(graph: Graph, choice_at: pure fn(Int) -> Int?) -> List<Int> {
   var nodes = Set.of([root]), done = 0
   while done < nodes.size {
-    if route_from(routes, nodes.key_at(done)).choice is some(choice) {
+    if choice_at(nodes.key_at(done)) is some(choice) {
       for branch in graph.choices[choice].branches { nodes.add(branch.node) }
     }
 
     done += 1
   }
 
-  Set.of(nodes.keys().sorted_by(node => -route_from(routes, node).length))
+  nodes.keys()
 }
 
-fn route_from(routes: [Route?], node: Int) -> Route {
+fn route_from<T: Plain>(routes: [T?], node: Int) -> T {
   routes[node] else panic("a route only leads to nodes that have routes")
 }
 

@@ -65,17 +65,16 @@ fn retry_steps_of<S: Key + Copy + Owned, C: Key + Copy + Owned, R: Key + Copy + 
   graph: Graph,
   stages: Stages,
 ) -> List<RetryStep<S, C, R>> {
-  nodes = nodes_on_route(graph, stages.routes)
-  var steps = List<RetryStep<S, C, R>>()
-  for step in take steps_of(device, graph, stages.routes, nodes, :used) {
-    Step { possible, commands_left: stage, action } = take step
-    node = nodes.key_at(steps.size)
+  passed = nodes_on_route(graph, node => route_from(stages.routes, node).choice)
+  nodes = Set.of(passed.sorted_by(node => -route_from(stages.routes, node).stage))
+  nodes.map(node => {
+    StagedRoute { stage, choice } = route_from(stages.routes, node)
+    possible = named_states(device, graph, node)
     var heights = Map<S, Size>()
     for at, height in stages.heights.get(node) else [] { heights[possible.key_at(at)] = height }
-    steps.push(RetryStep { possible, action, is_repeat: stages.heights.has(node), stage, heights })
-  }
-
-  steps
+    action = action_for(device, graph, choice, nodes, :used)
+    RetryStep { possible, action, is_repeat: stages.heights.has(node), stage, heights }
+  })
 }
 
 // Whether there's no plan at all, with any number of repeats, that safely takes these states to the

@@ -8,17 +8,9 @@
 // thousand replies isn't followed again as each of them is solved.
 import graph as digraph
 import ./ending
-import ./graph { Graph, OutOfBudget, Route, root }
+import ./graph { Graph, OutOfBudget }
 import ./problem { NumberedPromises }
-
-pub data Stages {
-  // A route's length is its node's stage. That orders the nodes, and doesn't count commands.
-  routes: List<Route?>,
-  // Just the nodes of repeats have these.
-  heights: Map<Int, List<Size>> = Map(),
-}
-
-pub fn Stages.has_route(self) -> Bool { @routes[root] is not none }
+import ./stages { StagedRoute, Stages }
 
 // Goes on until the root has a route, or no other node can be given one.
 pub fn solve(edit graph: Graph, promises: NumberedPromises) -> Stages fails OutOfBudget {
@@ -31,7 +23,7 @@ pub fn solve(edit graph: Graph, promises: NumberedPromises) -> Stages fails OutO
   }
 
   for node in 0..graph.nodes.size {
-    if graph.node(node).is_goal { solver.settle(node, Route { length: 0, choice: none }) }
+    if graph.node(node).is_goal { solver.settle(node, StagedRoute { stage: 0, choice: none }) }
   }
 
   solver.pass_back(edit graph)
@@ -81,9 +73,7 @@ data Group {
 
 fn is_smaller(a: (Int, Int), b: (Int, Int)) -> Bool { a < b }
 
-fn Solver.is_solved(self, node: Int) -> Bool { @stages.routes[node] is not none }
-
-fn Solver.settle(edit self, node: Int, route: Route) {
+fn Solver.settle(edit self, node: Int, route: StagedRoute) {
   @stages.routes[node] = route
   @fresh.push_back(node)
 }
@@ -97,12 +87,12 @@ fn Solver.pass_back(edit self, edit graph: Graph) fails OutOfBudget {
     for choice in graph.node(node).arrivals {
       from = graph.choices[choice].from
       @open_branches[choice] -= 1
-      if @is_solved(from) { continue }
+      if @stages.is_solved(from) { continue }
       if @open_branches[choice] > 0 {
         @help(graph, choice, node)
       } else {
         @last_stage += 1
-        @settle(from, Route { length: @last_stage, choice })
+        @settle(from, StagedRoute { stage: @last_stage, choice })
       }
     }
   }
@@ -128,10 +118,10 @@ fn Solver.help(edit self, graph: Graph, choice: Int, solved: Int) {
 fn Solver.add_groups(edit self, edit graph: Graph, starts: [Int]) fails OutOfBudget {
   claim graph.extends(old graph)
 
-  walk = follow(edit graph, @stages.routes, starts, choice => @group_of[choice] is none)
+  walk = follow(edit graph, @stages, starts, choice => @group_of[choice] is none)
   for choices in take walk.groups() {
     for choice in choices { @group_of[choice] = @groups.size }
-    open_exits = open_exit_count(graph, @stages.routes, choices)
+    open_exits = open_exit_count(graph, @stages, choices)
     if open_exits == 0 { @ready.push_back(@groups.size) }
     @groups.push(Group { choices, open_exits })
   }
@@ -142,12 +132,12 @@ fn Solver.try_repeat(edit self, edit graph: Graph, promises: NumberedPromises, g
     fails OutOfBudget {
   claim graph.extends(old graph)
 
-  if @stages.has_route() or not is_cornered(graph, @stages.routes, group) { return }
+  if @stages.has_route() or not is_cornered(graph, @stages, group) { return }
   :sure(heights) = ending.of(edit graph, promises, group) else return
   for node, own in heights { @stages.heights[node] = own }
   @last_stage += 1
   for choice in group {
-    @settle(graph.choices[choice].from, Route { length: @last_stage, choice })
+    @settle(graph.choices[choice].from, StagedRoute { stage: @last_stage, choice })
   }
 
   @pass_back(edit graph)
@@ -155,16 +145,16 @@ fn Solver.try_repeat(edit self, edit graph: Graph, promises: NumberedPromises, g
 
 // Whether the nodes of these choices have no routes, and each branch that leaves them does have
 // one.
-pub fn is_cornered(graph: Graph, routes: [Route?], group: [Int]) -> Bool {
-  group.all(choice => routes[graph.choices[choice].from] is none)
-    and open_exit_count(graph, routes, group) == 0
+pub fn is_cornered(graph: Graph, stages: Stages, group: [Int]) -> Bool {
+  group.all(choice => not stages.is_solved(graph.choices[choice].from))
+    and open_exit_count(graph, stages, group) == 0
 }
 
-fn open_exit_count(graph: Graph, routes: [Route?], group: [Int]) -> Int {
+fn open_exit_count(graph: Graph, stages: Stages, group: [Int]) -> Int {
   nodes = Set.of(group.map(choice => graph.choices[choice].from))
   group.sum(choice => {
     graph.choices[choice].branches.count(
-      branch => routes[branch.node] is none and not nodes.has(branch.node)
+      branch => not stages.is_solved(branch.node) and not nodes.has(branch.node)
     )
   })
 }
@@ -177,19 +167,19 @@ pub data Walk { choices: Set<Int>, links: digraph.Graph }
 // and the next choice is wanted.
 pub fn follow(
   edit graph: Graph,
-  routes: [Route?],
+  stages: Stages,
   starts: [Int],
   is_wanted: pure fn(Int) -> Bool,
 ) -> Walk fails OutOfBudget {
   claim graph.extends(old graph)
 
-  var choices = Set.of(starts.filter(choice => routes[graph.choices[choice].from] is none))
+  var choices = Set.of(starts.filter(choice => not stages.is_solved(graph.choices[choice].from)))
   var links = digraph.Graph.new()
   while links.node_count < choices.size {
     at = choices.key_at(links.node_count)
     graph.spend(graph.choices[at].branches.size)
     for branch in graph.choices[at].branches {
-      if routes[branch.node] is not none { continue }
+      if stages.is_solved(branch.node) { continue }
       next = graph.choice_for(branch.node, graph.choices[at].command) else continue
       if not is_wanted(next) { continue }
       choices.add(next)

@@ -1,3 +1,4 @@
+import ./graph { root }
 import ./problem { NumberedState, Outcome, Problem, Setback }
 
 fn go_to(state: Int) -> Outcome { Outcome { reply: state, to: u32(state) } }
@@ -30,7 +31,7 @@ fn stages_of(moves: List<List<List<Int>>>, budget: Size = 1_000_000) -> (Graph, 
 
 test "the nodes of a cycle share a stage, and a node that only leads into it isn't a repeat" {
   (_, stages) = stages_of([[[1], []], [[2], []], [[1, 3], []]])
-  expect stages.routes.map(route => route?.length) == [2, 1, 1, 0]
+  expect stages.routes.map(route => route?.stage) == [2, 1, 1, 0]
   expect stages.heights.keys().sorted() == [1, 2]
 }
 
@@ -41,13 +42,13 @@ test "a cycle that needs two commands isn't a repeat" {
 
 test "a repeat may stop short of a node where its command is forbidden, once that node is solved" {
   (graph, stages) = stages_of([[[0, 1], []], [[], [1, 2]]])
-  expect stages.routes[root] == Route { length: 2, choice: graph.choice_for(root, 0) }
+  expect stages.routes[root] == StagedRoute { stage: 2, choice: graph.choice_for(root, 0) }
 }
 
 test "what's left of a cycle may be a repeat, once another command has solved one of its nodes" {
   // Command 0 goes round states 0 and 1, but from 1 it may also go to 2, which is a dead end.
   (_, stages) = stages_of([[[0, 1], []], [[0, 2, 3], [1, 3]], [[], []]])
-  expect stages.routes.map(route => route?.length) == [2, 1, none, 0]
+  expect stages.routes.map(route => route?.stage) == [2, 1, none, 0]
 }
 
 test "a long run of repeats costs the same for each" {
@@ -60,5 +61,5 @@ test "a long run of repeats costs the same for each" {
 
   // Each costs 5 units to expand, 2 to follow, 3 to show that it ends and 3 to pass back.
   (graph, stages) = stages_of(moves)
-  expect stages.routes[root]?.length == count and graph.work == 13 * count
+  expect stages.routes[root]?.stage == count and graph.work == 13 * count
 }

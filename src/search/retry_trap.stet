@@ -4,9 +4,10 @@
 // from one, the device can keep to them until it's either forbidden or going round a cycle that the
 // promises allow. So a driver would have to change its command without end, or never stop.
 import ./ending { Link, Point, is_link }
-import ./graph { Branch, Choice, Graph, OutOfBudget, Route, is_real, root }
+import ./graph { Branch, Choice, Graph, OutOfBudget, is_real, root }
 import ./problem { NumberedPromises, has }
 import ./repeats
+import ./stages { Stages }
 
 pub data RetryTrap {
   nodes: List<Bool>,
@@ -18,15 +19,15 @@ pub data RetryTrap {
 }
 
 // Traps the nodes that have no routes, once the whole graph has been explored and solved.
-pub fn build(edit graph: Graph, promises: NumberedPromises, routes: [Route?]) -> RetryTrap
+pub fn build(edit graph: Graph, promises: NumberedPromises, stages: Stages) -> RetryTrap
     fails OutOfBudget {
   claim graph.extends(old graph)
 
-  var trap = RetryTrap { nodes: routes.map(route => route is none) }
+  var trap = RetryTrap { nodes: stages.routes.map(route => route is none) }
   choices = List.filled_by(graph.choices.size, choice => choice)
-  walk = repeats.follow(edit graph, routes, choices, _ => true)
+  walk = repeats.follow(edit graph, stages, choices, _ => true)
   for group in walk.groups() {
-    if not repeats.is_cornered(graph, routes, group) { continue }
+    if not repeats.is_cornered(graph, stages, group) { continue }
     :unsure(cycle) =
       ending.of(edit graph, promises, group) else panic("its nodes would have routes")
     for at, point in cycle {

@@ -18,7 +18,7 @@ fn target_practice(is_forbidden_in_1: Bool = false) -> Graph {
 }
 
 fn trap_in(edit graph: Graph) -> RetryTrap {
-  build(edit graph, NumberedPromises {}, graph.routes())
+  build(edit graph, NumberedPromises {}, Stages.without_repeats(graph.routes()))
 }
 
 test "a command is held by a node where it's forbidden, or by a cycle" {

@@ -2,8 +2,9 @@
 import ./explorer { Explorer }
 import ./graph { Graph, OutOfBudget, Route, root }
 import ./problem { NumberedPromises }
-import ./repeats { Stages }
+import ./repeats
 import ./retry_trap { RetryTrap }
+import ./stages { Stages }
 
 pub data Solution { routes: List<Route?>, is_shortest: Bool }
 
@@ -49,7 +50,7 @@ pub fn solve_with_repeats(edit graph: Graph, promises: NumberedPromises) -> Retr
   routes = graph.routes()
   if routes[root] is some(route) {
     is_shortest = explorer.is_shortest(route)
-    return :found(RetrySolution { stages: Stages { routes }, is_shortest })
+    return :found(RetrySolution { stages: Stages.without_repeats(routes), is_shortest })
   }
 
   if latest is some(stages) and stages.has_route() {
@@ -58,7 +59,7 @@ pub fn solve_with_repeats(edit graph: Graph, promises: NumberedPromises) -> Retr
 
   if has_run_out { return :exhausted }
   stages = latest else panic("the last look was at the whole graph")
-  :impossible(retry_trap.build(edit graph, promises, stages.routes) catch OutOfBudget {} {
+  :impossible(retry_trap.build(edit graph, promises, stages) catch OutOfBudget {} {
     return :exhausted
   })
 }
