@@ -6,11 +6,11 @@
 //
 // The cycles are kept, each with a count of the branches that it waits for. So a query with a
 // thousand replies isn't followed again as each of them is solved.
-import graph as digraph
 import ./ending
 import ./graph { Graph, OutOfBudget }
 import ./problem { NumberedPromises }
 import ./stages { StagedRoute, Stages }
+import ./walk { follow, is_cornered, open_exit_count }
 
 // Goes on until the root has a route, or no other node can be given one.
 pub fn solve(edit graph: Graph, promises: NumberedPromises) -> Stages fails OutOfBudget {
@@ -118,7 +118,7 @@ fn Solver.help(edit self, graph: Graph, choice: Int, solved: Int) {
 fn Solver.add_groups(edit self, edit graph: Graph, starts: [Int]) fails OutOfBudget {
   claim graph.extends(old graph)
 
-  walk = follow(edit graph, @stages, starts, choice => @group_of[choice] is none)
+  walk = follow(edit graph, @stages, starts, is_wanted: choice => @group_of[choice] is none)
   for choices in take walk.groups() {
     for choice in choices { @group_of[choice] = @groups.size }
     open_exits = open_exit_count(graph, @stages, choices)
@@ -141,60 +141,4 @@ fn Solver.try_repeat(edit self, edit graph: Graph, promises: NumberedPromises, g
   }
 
   @pass_back(edit graph)
-}
-
-// Whether the nodes of these choices have no routes, and each branch that leaves them does have
-// one.
-pub fn is_cornered(graph: Graph, stages: Stages, group: [Int]) -> Bool {
-  group.all(choice => not stages.is_solved(graph.choices[choice].from))
-    and open_exit_count(graph, stages, group) == 0
-}
-
-fn open_exit_count(graph: Graph, stages: Stages, group: [Int]) -> Int {
-  nodes = Set.of(group.map(choice => graph.choices[choice].from))
-  group.sum(choice => {
-    graph.choices[choice].branches.count(
-      branch => not stages.is_solved(branch.node) and not nodes.has(branch.node)
-    )
-  })
-}
-
-// Some choices of nodes that have no routes. Each is linked to those that may come next if its
-// command is sent again, by their positions here.
-pub data Walk { choices: Set<Int>, links: digraph.Graph }
-
-// Starts at these choices, and keeps to the command of each for as long as no route is reached
-// and the next choice is wanted.
-pub fn follow(
-  edit graph: Graph,
-  stages: Stages,
-  starts: [Int],
-  is_wanted: pure fn(Int) -> Bool,
-) -> Walk fails OutOfBudget {
-  claim graph.extends(old graph)
-
-  var choices = Set.of(starts.filter(choice => not stages.is_solved(graph.choices[choice].from)))
-  var links = digraph.Graph.new()
-  while links.node_count < choices.size {
-    at = choices.key_at(links.node_count)
-    graph.spend(graph.choices[at].branches.size)
-    for branch in graph.choices[at].branches {
-      if stages.is_solved(branch.node) { continue }
-      next = graph.choice_for(branch.node, graph.choices[at].command) else continue
-      if not is_wanted(next) { continue }
-      choices.add(next)
-      links.add(choices.position(next) else panic("it has just been added"))
-    }
-
-    links.end_node()
-  }
-
-  Walk { choices, links }
-}
-
-// The groups of choices that can all lead to one another. Each comes after those that it leads to.
-pub fn Walk.groups(self) -> List<List<Int>> {
-  @links.strongly_connected_components()
-    .to_lists()
-    .map(group => group.map(at => @choices.key_at(at)))
 }

@@ -6,8 +6,8 @@
 import ./ending { Link, Point, is_link }
 import ./graph { Branch, Choice, Graph, OutOfBudget, is_real, root }
 import ./problem { NumberedPromises, has }
-import ./repeats
 import ./stages { Stages }
+import ./walk { follow_all, is_cornered }
 
 pub data RetryTrap {
   nodes: List<Bool>,
@@ -24,10 +24,9 @@ pub fn build(edit graph: Graph, promises: NumberedPromises, stages: Stages) -> R
   claim graph.extends(old graph)
 
   var trap = RetryTrap { nodes: stages.routes.map(route => route is none) }
-  choices = List.filled_by(graph.choices.size, choice => choice)
-  walk = repeats.follow(edit graph, stages, choices, _ => true)
+  walk = follow_all(edit graph, stages)
   for group in walk.groups() {
-    if not repeats.is_cornered(graph, stages, group) { continue }
+    if not is_cornered(graph, stages, group) { continue }
     :unsure(cycle) =
       ending.of(edit graph, promises, group) else panic("its nodes would have routes")
     for at, point in cycle {
