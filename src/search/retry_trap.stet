@@ -7,15 +7,15 @@ import ./ending { Link, Point, is_link }
 import ./graph { Branch, Choice, Graph, OutOfBudget, is_real, root }
 import ./problem { NumberedPromises, has }
 import ./stages { Stages }
-import ./walk { follow_all, is_cornered }
+import ./walk { Walk, follow_all, is_cornered }
 
 pub data RetryTrap {
   nodes: List<Bool>,
   // For a node and a safe command, this falls as the device gets nearer to a node where the command
-  // is forbidden, or to a cycle.
-  depths: Map<(Int, Int), Int> = Map(),
+  // is forbidden, or to a cycle. At a trapped node, only a forbidden command has no depth.
+  depths: Map<(Int, Int), Int>,
   // For a point of a cycle and its command, this falls as the device gets nearer to a stride.
-  cycles: Map<(Point, Int), Int> = Map(),
+  cycles: Map<(Point, Int), Int>,
 }
 
 // Traps the nodes that have no routes, once the whole graph has been explored and solved.
@@ -23,33 +23,63 @@ pub fn build(edit graph: Graph, promises: NumberedPromises, stages: Stages) -> R
     fails OutOfBudget {
   claim graph.extends(old graph)
 
-  var trap = RetryTrap { nodes: stages.routes.map(route => route is none) }
   walk = follow_all(edit graph, stages)
+  cycles = find_cycles(edit graph, promises, stages, walk)
+  RetryTrap {
+    nodes: stages.routes.map(route => route is none),
+    depths: find_depths(graph, stages, walk, cycles),
+    cycles,
+  }
+}
+
+// Each group that only leaves for solved nodes has a cycle that the promises allow.
+fn find_cycles(
+  edit graph: Graph,
+  promises: NumberedPromises,
+  stages: Stages,
+  walk: Walk,
+) -> Map<(Point, Int), Int> fails OutOfBudget {
+  claim graph.extends(old graph)
+
+  var cycles = Map<(Point, Int), Int>()
   for group in walk.groups() {
     if not is_cornered(graph, stages, group) { continue }
     :unsure(cycle) =
       ending.of(edit graph, promises, group) else panic("its nodes would have routes")
     for at, point in cycle {
-      trap.cycles[(point, graph.choices[group[0]].command)] = cycle.size - at
+      cycles[(point, graph.choices[group[0]].command)] = cycle.size - at
     }
   }
 
-  // While all are equally deep, only those on a cycle or next to a forbidden command are held.
-  for choice in walk.choices {
-    trap.depths[(graph.choices[choice].from, graph.choices[choice].command)] = 0
-  }
+  cycles
+}
 
-  ends = List
-    .filled_by(walk.choices.size, at => at)
-    .filter(at => holds(graph, trap, walk.choices.key_at(at), 0))
+// Works back from the ends, which are the choices that are on a cycle, or that may lead to a
+// trapped node where their command is forbidden.
+fn find_depths(
+  graph: Graph,
+  stages: Stages,
+  walk: Walk,
+  cycles: Map<(Point, Int), Int>,
+) -> Map<(Int, Int), Int> {
+  ends = List.filled_by(walk.choices.size, at => at).filter(at => {
+    Choice { from, command, branches, .. } = graph.choices[walk.choices.key_at(at)]
+    graph.states(from).any(state => cycles.has((Point { node: from, state }, command)))
+      or branches.any(
+        branch => not stages.is_solved(branch.node)
+          and graph.choice_for(branch.node, command) is none
+      )
+  })
+
+  var depths = Map<(Int, Int), Int>()
 
   // allow(slow-guard): It reads the ends once.
   for depth, at in walk.links.reversed().reachable(ends) {
     choice = graph.choices[walk.choices.key_at(at)]
-    trap.depths[(choice.from, choice.command)] = depth
+    depths[(choice.from, choice.command)] = depth
   }
 
-  trap
+  depths
 }
 
 // Whether it's a trap, and has the root.
@@ -75,7 +105,7 @@ fn check_node(graph: Graph, trap: RetryTrap, node: Int) -> Bool {
 }
 
 // Whether the choice's node is on a cycle, or has a branch to a trapped node where the command is
-// forbidden or is less deep than this. In a trap, only a forbidden command has no depth.
+// forbidden or is less deep than this.
 fn holds(graph: Graph, trap: RetryTrap, choice: Int, depth: Int) -> Bool {
   claim if result {
     is_held(graph, trap, graph.choices[choice].from, graph.choices[choice].command, depth)
@@ -84,8 +114,10 @@ fn holds(graph: Graph, trap: RetryTrap, choice: Int, depth: Int) -> Bool {
   Choice { from, command, branches, .. } = graph.choices[choice]
   graph.states(from).any(state => trap.cycles.has((Point { node: from, state }, command)))
     or branches.any(
-      branch => trap.nodes[branch.node]
-        and (trap.depths.get((branch.node, command)) else -1) < depth
+      branch => trap.nodes[branch.node] and match trap.depths.get((branch.node, command)) {
+        some(next) => next < depth
+        none => true  // The command is forbidden there.
+      }
     )
 }
 
@@ -139,7 +171,10 @@ pub spec fn is_held(graph: Graph, trap: RetryTrap, node: Int, command: Int, dept
       or any branch: Branch {
         is_real(graph.problem, graph.nodes, node, command, branch)
           and has(trap.nodes, branch.node)
-          and (trap.depths.get((branch.node, command)) else -1) < depth
+          and match trap.depths.get((branch.node, command)) {
+            some(next) => next < depth
+            none => true  // The command is forbidden there.
+          }
       })
 }
 
