@@ -1,9 +1,11 @@
 // A plan to identify only changes the device's state if asking would take longer.
 import random { Rng }
 import recovery { Goal, Move, Tracker }
-import ./model { Machine, numbers }
-import ./survey
-import ./promising_devices { Device, TextTracker, aborts, job, move }
+import ./devices/at_random { random_machine_of_size }
+import ./devices/numbered { Machine, numbers }
+import ./devices/sketches { Sketch, TextTracker, aborts, job, move }
+import ./models/survey
+import ./models/tracking
 
 // The commands of a shortest plan's steps, on which both searches that branch have to agree.
 fn commands_to(
@@ -49,7 +51,7 @@ test "a job that has to be unlocked first is then asked" {
 
 test "a job is still aborted if asking takes longer, unless that's forbidden" {
   states: List<Text> = ["idle", "armed", "running"]
-  var device = Device { moves: aborts(states) }
+  var device = Sketch { moves: aborts(states) }
   for asked in ["idle", "armed"] {
     for state in states {
       device.moves.push(move(state, "is_{asked}", if state == asked { "yes" } else { "no" }, state))
@@ -62,7 +64,7 @@ test "a job is still aborted if asking takes longer, unless that's forbidden" {
 }
 
 test "a search that has a shortest plan goes on to find one as short that asks" {
-  var device = Device { moves: [] }
+  var device = Sketch { moves: [] }
   for count in 0..4 {
     device.moves += [
       move("{count}", "halve", "ok", "{count / 2}"),
@@ -96,7 +98,7 @@ test "the advice is to ask, even if a step for more states would finish as soon"
 
 // It has three more commands, which leave nearly all of its states as they are.
 fn machine_with_queries(edit rng: Rng, size: Int) -> Machine {
-  var machine = model.random_machine_of_size(edit rng, size)
+  var machine = random_machine_of_size(edit rng, size)
   machine.replies = numbers(3)
   for command in 3..6 {
     machine.commands.push(command)
@@ -116,10 +118,10 @@ fn machine_with_queries(edit rng: Rng, size: Int) -> Machine {
 fn can_ask_first(machine: Machine, states: [Int], commands: Int) -> Bool {
   groups: List<List<Int>> = machine.replies.map(reply => [reply])
   machine.commands.any(command => {
-    model.is_allowed(machine, states, command)
-      and model.only_asks(machine, states, command)
+    tracking.is_allowed(machine, states, command)
+      and tracking.only_asks(machine, states, command)
       and groups.all(replies => {
-        after = model.moved(machine, states, command, replies)
+        after = tracking.moved(machine, states, command, replies)
         after.is_empty()
           or (survey.of(machine, after, :identify, groups).fewest_commands is some(rest)
             and rest < commands)
@@ -148,7 +150,7 @@ test "no step and no advice does more than ask, where asking would be as quick" 
         command
       }
 
-      expect [planned, advised].all(command => model.only_asks(machine, states, command))
+      expect [planned, advised].all(command => tracking.only_asks(machine, states, command))
         or not can_ask_first(machine, states, commands_left)
     }
   }

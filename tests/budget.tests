@@ -1,6 +1,6 @@
 // Searches through a great many sets of states, on devices whose answers and costs are known.
 import recovery { Description, Drift, Goal, Move, Search, Tracker }
-import ./model { Machine, numbers }
+import ./devices/numbered { Machine, numbers }
 
 type Verdict = found | impossible | exhausted
 

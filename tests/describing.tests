@@ -1,5 +1,6 @@
+// Which descriptions a tracker accepts.
 import recovery { Description, Drift, Move, Tracker }
-import ./devices { laser }
+import ./devices/laser { laser }
 
 fn lamp() -> Description<Text, Text, Text> {
   Description {

@@ -1,5 +1,6 @@
+// When a late reply is taken or refused, and what it then tells the driver.
 import recovery { Report }
-import ./promising_devices { Device, TextTracker, axis, modem, move }
+import ./devices/sketches { Sketch, TextTracker, axis, modem, move }
 
 type TextReport = Report<Text, Text, Text>
 
@@ -7,7 +8,7 @@ const positions: List<Text> = ["one", "two", "three", "four"]
 
 // A filter wheel that was seen at one before these reports.
 fn wheel_after(reports: List<TextReport>) -> TextTracker {
-  var wheel = Device { moves: [] }
+  var wheel = Sketch { moves: [] }
   for at, position in positions {
     wheel.moves.push(move(position, "where", position, position))
     wheel.moves.push(move(position, "next", "ok", positions[(at + 1) % positions.size]))

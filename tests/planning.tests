@@ -1,6 +1,7 @@
+// Finding and following plans without repeats, on small devices.
 import recovery { Description, Drift, Goal, Tracker }
-import ./devices { State, fuse, laser, laser_in }
-import ./promising_devices { Device, move, status }
+import ./devices/laser { State, laser, laser_in }
+import ./devices/sketches { Sketch, fuse, move, status }
 
 test "a plan identifies the state by branching on replies" {
   :found(plan) = Tracker.new(laser()).find_plan(:identify) else panic("there's a plan")
@@ -27,7 +28,7 @@ test "a state that the device may drift out of can't be reached for sure" {
 
 test "a state with a watchdog can only be a goal together with the state that it drifts to" {
   states: List<Text> = ["idle", "armed"]
-  watched = Device {
+  watched = Sketch {
     moves: status(states) + states.map(state => move(state, "arm", "ok", "armed")),
     drifts: [Drift { from: "armed", to: "idle" }],
   }

@@ -1,21 +1,22 @@
+// Which promises a tracker accepts, and what they don't change.
 import recovery { Description, Drift, Tracker }
-import ./promising_devices { Device, axis, modem, move }
+import ./devices/sketches { Sketch, axis, modem, move }
 
-fn mistake_in(device: Device) -> Text {
+fn mistake_in(device: Sketch) -> Text {
   _ = device.tracker() catch mistake { return "{mistake}" }
   "none"
 }
 
 test "promises that the device could keep are accepted, however often they're listed" {
-  expect mistake_in(Device { ..axis(), passing: ["homing", "homing"] }) == "none"
-  expect mistake_in(Device { ..modem(), setbacks: modem().setbacks + modem().setbacks }) == "none"
+  expect mistake_in(Sketch { ..axis(), passing: ["homing", "homing"] }) == "none"
+  expect mistake_in(Sketch { ..modem(), setbacks: modem().setbacks + modem().setbacks }) == "none"
 }
 
 test "a passing state has to be described, and have a drift to another" {
-  expect mistake_in(Device { ..axis(), passing: ["homing", "hming"] })
+  expect mistake_in(Sketch { ..axis(), passing: ["homing", "hming"] })
     == "the passing state hming isn't described"
 
-  var device = Device { ..axis(), passing: ["homing", "ready"] }
+  var device = Sketch { ..axis(), passing: ["homing", "ready"] }
   if each(false, true) { device.drifts.push(Drift { from: "ready", to: "ready" }) }
   expect mistake_in(device) == "the passing state ready has no drift to another state"
 }

@@ -1,7 +1,7 @@
 // A bank of relays is set with no needless command.
 import random
 import recovery { Description, Move, Tracker }
-import ./model { numbers }
+import ./devices/numbered { numbers }
 
 // A state is a pattern, with a bit for each relay.
 data Switch { relay: Int, is_on: Bool }

@@ -1,5 +1,6 @@
+// Finding and following plans that may repeat, on small devices.
 import recovery { Drift, Goal, RetryPlan }
-import ./promising_devices { Device, TextTracker, axis, job, modem, move, status }
+import ./devices/sketches { Sketch, TextTracker, axis, job, modem, move, status }
 
 fn plan_to(tracker: TextTracker, target: Text) -> RetryPlan<Text, Text, Text> {
   :found(plan) = tracker.find_retry_plan(:reach([target])) else panic("there's a plan")
@@ -17,7 +18,7 @@ test "an axis can only be brought to ready or identified by waiting, and if homi
   expect plan.repeats() and plan.max_commands() is none and not plan.is_shortest
   expect tracker.find_retry_plan(goal, 0) is :exhausted
   expect tracker.find_plan(goal) is :impossible and tracker.find_sequence(goal) is :impossible
-  expect Device { ..axis(), passing: [] }.tracker().find_retry_plan(goal) is :impossible
+  expect Sketch { ..axis(), passing: [] }.tracker().find_retry_plan(goal) is :impossible
 }
 
 test "an axis is sent home once, and then polled for as long as it takes" {
@@ -51,7 +52,7 @@ test "a modem is dialed until it connects, if each way to fail is a setback" {
   }
 
   expect tracker.advise_retry(plan) == :done
-  only_busy = Device { ..modem(), setbacks: [move("down", "dial", "busy", "down")] }
+  only_busy = Sketch { ..modem(), setbacks: [move("down", "dial", "busy", "down")] }
   expect is_impossible(only_busy.seen(["down"]), "up")
 }
 
@@ -92,7 +93,7 @@ test "a plan with no repeats is preferred, and is the shortest" {
 
 test "a repeat may go through both a setback and a wait, if it's allowed all the way" {
   overheat = move("dry", "prime", "again", "hot")
-  pump = Device {
+  pump = Sketch {
     moves: status(["dry", "hot", "primed"]) + [
       overheat,
       move("dry", "prime", "ok", "primed"),
@@ -105,11 +106,11 @@ test "a repeat may go through both a setback and a wait, if it's allowed all the
   }
 
   expect plan_to(pump.seen(["dry"]), "primed").repeats()
-  expect is_impossible(Device { ..pump, forbidden: [("hot", "prime")] }.seen(["dry"]), "primed")
+  expect is_impossible(Sketch { ..pump, forbidden: [("hot", "prime")] }.seen(["dry"]), "primed")
 }
 
 test "a wait isn't sure to end if the device can be back in its passing state for each try" {
-  var oven = Device {
+  var oven = Sketch {
     moves: [
       move("heating", "load", "wait", "heating"),
       move("hot", "load", "ok", "loaded"),
@@ -126,7 +127,7 @@ test "a wait isn't sure to end if the device can be back in its passing state fo
 
 test "two questions in turn aren't a repeat, though their replies can identify the state" {
   states: List<Text> = ["running", "done", "failed"]
-  var task = Device { moves: [], passing: ["running"] }
+  var task = Sketch { moves: [], passing: ["running"] }
   for ending in states[1..] {
     task.drifts.push(Drift { from: "running", to: ending })
     for state in states {
@@ -162,6 +163,6 @@ test "a goal that's already met needs no budget, and one with a misspelled state
 
 test "another device's plan never leads to a repeat that this one forbids" {
   plan = plan_to(axis().seen(["homing"]), "ready")
-  deaf = Device { ..axis(), forbidden: axis().forbidden + [("homing", "status")] }
+  deaf = Sketch { ..axis(), forbidden: axis().forbidden + [("homing", "status")] }
   expect deaf.seen(["homing"]).advise_retry(plan) == :off_plan
 }

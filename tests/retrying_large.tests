@@ -1,15 +1,15 @@
 // Searches that allow repeats, on devices that are too large for the model.
 import random
 import recovery { Description, Drift, Move, Tracker }
-import ./model { Machine, numbers }
-import ./promising_devices { Device, axis, move, status }
-import ./retry_model
+import ./devices/numbered { Machine, numbers }
+import ./devices/sketches { Sketch, axis, move, status }
+import ./models/repeats
 
 // Three axes as one device. A state is named like "ready homing fault", and a command like "home
 // 2".
-fn gantry() -> Device {
+fn gantry() -> Sketch {
   one = axis()
-  var device = Device { moves: [] }
+  var device = Sketch { moves: [] }
   names: List<Text> = ["unhomed", "homing", "ready", "fault"]
   for number in 0..64 {
     parts = [1, 4, 16].map(place => names[number / place % 4])
@@ -140,7 +140,7 @@ test "copies of a wait and of its drift are paid for before they're followed" {
 test "random devices with cycles of many states get a verdict" (seed: u32) {
   var rng = random.new(seed)
   size = 7 + rng.below(30)
-  var case = retry_model.random_case(edit rng, size)
+  var case = repeats.random_case(edit rng, size)
 
   // Replies that name the new state keep the sets few.
   case.machine.replies = numbers(size)

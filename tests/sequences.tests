@@ -1,5 +1,8 @@
+// Finding and following fixed sequences.
 import recovery { Tracker }
-import ./devices { fuse, laser, ring }
+import ./devices/laser { laser }
+import ./devices/numbered { ring }
+import ./devices/sketches { fuse }
 
 test "a sequence resets the device without reading a reply" {
   :found(sequence) = Tracker.new(laser()).find_sequence(:reach([:idle])) else panic("there is one")

@@ -1,8 +1,8 @@
 // A driver that treats late replies as README.md says to, on a link that may deliver one twice.
 import random
 import recovery { Tracker }
-import ./model { Simulated, one_of }
-import ./promising_devices { modem }
+import ./devices/at_random { Simulated, one_of, random_machine }
+import ./devices/sketches { modem }
 
 // What the driver saw of one try of a command.
 type Try = answered | timed_out
@@ -32,7 +32,7 @@ test "whichever replies turn up again, a driver that keeps the rule keeps the tr
   seed: u32,
 ) {
   var rng = random.new(seed)
-  machine = model.random_machine(edit rng)
+  machine = random_machine(edit rng)
   var tracker = Tracker.new(machine)
   var device = Simulated { machine, state: one_of(edit rng, machine.states) }
   var tries = machine.commands.map(_ => List<Try>()), given = List<Given>()

@@ -1,5 +1,6 @@
+// What each kind of report does to the possible states.
 import recovery { Description, Report, Tracker }
-import ./devices { Command, Reply, State, laser, laser_in }
+import ./devices/laser { Command, Reply, State, laser, laser_in }
 
 fn possible_after(start: List<State>, report: Report<State, Command, Reply>) -> List<State> {
   var tracker = laser_in(start)

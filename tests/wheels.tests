@@ -1,7 +1,8 @@
 // Planning to turn a wheel from an unknown position takes work in proportion to its size.
 import random
 import recovery { Move, Tracker }
-import ./model { Machine, numbers }
+import ./devices/at_random { one_of }
+import ./devices/numbered { Machine, numbers }
 
 // These are the commands, and the replies that don't name a position.
 const ask = 0
@@ -57,7 +58,7 @@ test "any wheel needs a few units for each of its moves, however it's listed" (s
   var rng = random.new(seed)
   size = 3 + rng.below(2_000)
   turns = numbers(1 + rng.below(3)).map(number => next + number)
-  working = List.filled_by(size, _ => model.one_of(edit rng, turns))
+  working = List.filled_by(size, _ => one_of(edit rng, turns))
   var machine = Machine { ..wheel(size), commands: turns + [ask] }
   for edit move in machine.moves {
     if move.command == next { move.command = working[move.from] }

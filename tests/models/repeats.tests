@@ -1,7 +1,10 @@
 // A slow, plain model of promises and repeats, and random devices that make promises.
 import random { Rng }
 import recovery { Drift, Goal, Move, Tracker }
-import ./model { Machine, numbers, one_of }
+import ../devices/at_random { one_of, random_machine_of_size, some_of }
+import ../devices/numbered { Machine, numbers }
+import ./every_set
+import ./tracking
 
 pub data Case {
   machine: Machine,
@@ -13,7 +16,7 @@ pub data Case {
 
 // Its commands often fail or do nothing and it often drifts, so that many goals need a repeat.
 pub fn random_case(edit rng: Rng, size: Int) -> Case {
-  var machine = model.random_machine_of_size(edit rng, size)
+  var machine = random_machine_of_size(edit rng, size)
   machine.replies = numbers(machine.replies.size + 1)
   for move in copy machine.moves {
     if rng.below(2) == 0 { continue }
@@ -48,15 +51,15 @@ pub fn random_case(edit rng: Rng, size: Int) -> Case {
     if has_other and rng.below(4) > 0 { setbacks.push(move) }
   }
 
-  start = model.drifted(
+  start = tracking.drifted(
     machine,
-    model.some_of(edit rng, machine.states) + [one_of(edit rng, machine.states)],
+    some_of(edit rng, machine.states) + [one_of(edit rng, machine.states)],
   )
   target = one_of(edit rng, machine.states)
   goal: Goal<Int> = if rng.below(3) == 0 {
     :identify
   } else {
-    :reach(model.drifted(machine, [target]))
+    :reach(tracking.drifted(machine, [target]))
   }
 
   Case { machine, passing, setbacks, start, goal }
@@ -71,7 +74,7 @@ pub fn Case.tracker(self, states: List<Int>) -> Tracker<Int, Int, Int> {
 // The sets of states that the command's replies can lead to.
 pub fn Case.results(self, states: [Int], command: Int) -> List<List<Int>> {
   @machine.replies
-    .map(reply => model.moved(@machine, states, command, [reply]))
+    .map(reply => tracking.moved(@machine, states, command, [reply]))
     .filter(after => not after.is_empty())
 }
 
@@ -100,11 +103,11 @@ pub fn Case.can_go_on_forever(self, commands: Map<List<Int>, Int>) -> Bool {
         move => move.from == state and move.command == command and not @setbacks.has(move)
       )
       moved = moves.map(move => Situation {
-        possible: model.moved(@machine, possible, command, [move.reply]),
+        possible: tracking.moved(@machine, possible, command, [move.reply]),
         state: move.to,
       })
 
-      drifted = model.drifted(@machine, [state]).map(to => Situation { possible, state: to })
+      drifted = tracking.drifted(@machine, [state]).map(to => Situation { possible, state: to })
       by_move[Situation { possible, state }] = moved
       by_any[Situation { possible, state }] = moved + drifted
     }
@@ -123,7 +126,7 @@ pub fn Case.can_go_on_forever(self, commands: Map<List<Int>, Int>) -> Bool {
 fn Case.can_repeat(self, start: List<Int>, command: Int, solved: Set<List<Int>>) -> Bool {
   sets =
     reachable([start], states => @results(states, command).filter(after => not solved.has(after)))
-  sets.all(states => model.is_allowed(@machine, states, command))
+  sets.all(states => tracking.is_allowed(@machine, states, command))
     and not @can_go_on_forever(Map.of(sets.keys(), states => (states, command)))
 }
 
@@ -132,10 +135,10 @@ pub fn Case.has_plan(self) -> Bool {
   sets = reachable(
     [@start],
     states => @machine.commands
-      .filter(command => model.is_allowed(@machine, states, command))
+      .filter(command => tracking.is_allowed(@machine, states, command))
       .flat_map(command => @results(states, command)),
   )
-  var solved = sets.filter(states => model.is_met(@goal, states))
+  var solved = sets.filter(states => tracking.is_met(@goal, states))
   while not solved.has(@start) {
     newly_solved = sets.filter(states => {
       not solved.has(states)
@@ -151,5 +154,5 @@ pub fn Case.has_plan(self) -> Bool {
 
 // How long the shortest plan without repeats is.
 pub fn Case.fewest_commands(self) -> Int? {
-  model.fewest_commands(@machine, @start, @goal, @machine.replies.map(reply => [reply]))
+  every_set.fewest_commands(@machine, @start, @goal, @machine.replies.map(reply => [reply]))
 }

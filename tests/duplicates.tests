@@ -1,8 +1,7 @@
 // Lists that name the same thing many times, as a driver's log of what it sent does.
 import recovery { Description, Move, Report, Tracker }
-import ./devices { ring }
-import ./model { Machine, numbers }
-import ./promising_devices { Device, aborts }
+import ./devices/numbered { Machine, numbers, ring }
+import ./devices/sketches { Sketch, aborts }
 
 // Following each copy from each state would take far longer than a test may.
 test "a gap can list a command for each time that it was sent" {
@@ -28,8 +27,8 @@ fn counter() -> Machine {
   Description { states, commands: [0, 1], replies: [0, 1], moves, forbidden: [(0, 1)] }
 }
 
-test "repeats in any of a report's lists change nothing, and are only read once" {
-  (plain, repeating): (Report<Int, Int, Int>, Report<Int, Int, Int>) = each(
+test "duplicates in any of a report's lists change nothing, and are only read once" {
+  (plain, duplicated): (Report<Int, Int, Int>, Report<Int, Int, Int>) = each(
     (:garbled(0, [0, 1]), :garbled(0, padded([0, 1]))),
     (:gap([1, 0]), :gap(padded([1, 0]))),
     (:saw([1, 3]), :saw(padded([1, 3]))),
@@ -39,11 +38,11 @@ test "repeats in any of a report's lists change nothing, and are only read once"
   tracker.report(:saw(numbers(state_count).filter(state => state % 2 == 1)))
   var expected = copy tracker
   expected.report(plain)
-  tracker.report(repeating)
+  tracker.report(duplicated)
   expect tracker.possible == expected.possible
 }
 
-test "repeats in a description's names or in a goal change nothing, and cost no budget" {
+test "duplicates in a description's names or in a goal change nothing, and cost no budget" {
   machine = counter()
   tracker = Tracker.new(Description {
     ..machine,
@@ -60,8 +59,8 @@ test "repeats in a description's names or in a goal change nothing, and cost no 
 
 test "a search pays for each copy of a move, and finds the same plan" {
   moves = aborts(["idle", "running"])
-  (device, budget): (Device, Size) =
-    each((Device { moves }, 4), (Device { moves: moves + moves }, 6))
+  (device, budget): (Sketch, Size) =
+    each((Sketch { moves }, 4), (Sketch { moves: moves + moves }, 6))
   tracker = device.tracker()
   expect tracker.find_plan(:reach(["idle"]), budget - 1) is :exhausted
   :found(plan) = tracker.find_plan(:reach(["idle"]), budget) else panic("there's a plan")

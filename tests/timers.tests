@@ -1,7 +1,7 @@
 // Planning to poll a timer takes work in proportion to the states that the plan lists.
 import random
 import recovery { Drift, Move, Tracker }
-import ./model { Machine, numbers }
+import ./devices/numbered { Machine, numbers }
 
 // Its one command answers with the seconds that are left.
 fn timer(seconds: Int) -> Machine {

@@ -1,7 +1,9 @@
+// Plans that may repeat for random devices, compared with a model.
 import random
 import recovery { RetryPlan }
-import ./model { numbers }
-import ./retry_model { Case, reachable }
+import ./devices/numbered { numbers }
+import ./models/repeats { Case, reachable }
+import ./models/tracking
 
 type IntPlan = RetryPlan<Int, Int, Int>
 
@@ -11,9 +13,9 @@ fn check_advice(case: Case, plan: IntPlan) {
   var commands = Map<List<Int>, Int>(), repeated = Set<List<Int>>(), allowed = Set<List<Int>>()
   for bits in 1..(1 << case.machine.states.size) {
     states = case.machine.states.filter(state => (bits >> state) % 2 == 1)
-    if model.drifted(case.machine, states) != states { continue }
+    if tracking.drifted(case.machine, states) != states { continue }
     advice = case.tracker(states).advise_retry(plan)
-    expect (advice is :done) == model.is_met(case.goal, states)
+    expect (advice is :done) == tracking.is_met(case.goal, states)
     if advice is :send(command) | :repeat(command) { commands[states] = command }
     if advice is :repeat(_) { repeated.add(states) }
     if advice is not :off_plan { allowed.add(states) }
@@ -22,7 +24,7 @@ fn check_advice(case: Case, plan: IntPlan) {
   expect allowed.has(case.start) and not case.can_go_on_forever(commands)
   next = Map.of_pairs(commands.map((states, command) => (states, case.results(states, command))))
   for states, command in commands {
-    expect model.is_allowed(case.machine, states, command)
+    expect tracking.is_allowed(case.machine, states, command)
     later = reachable(next[states], after => next.get(after) else [])
     expect allowed.has_all(later)
 
@@ -49,7 +51,7 @@ test "with enough budget, a plan is found just when the model has one, and repea
 ) {
   var rng = random.new(seed)
   for size in 1..=6 {
-    case = retry_model.random_case(edit rng, size)
+    case = repeats.random_case(edit rng, size)
     fewest = case.fewest_commands()
     search = case.tracker(case.start).find_retry_plan(case.goal)
     :found(plan) = search else {
@@ -67,7 +69,7 @@ test "with enough budget, a plan is found just when the model has one, and repea
 test "whatever the budget, the answer is true, and more never makes it worse" (seed: u32) {
   var rng = random.new(seed)
   size = 1 + rng.below(6)
-  case = retry_model.random_case(edit rng, size)
+  case = repeats.random_case(edit rng, size)
   tracker = case.tracker(case.start)
   has_plan = case.has_plan()
   fewest = case.fewest_commands()
@@ -92,7 +94,7 @@ test "whatever the budget, the answer is true, and more never makes it worse" (s
 test "the random devices have every kind of answer" {
   var rng = random.new(1), kinds = Map<Text, Int>()
   for _ in 0..1_000 {
-    case = retry_model.random_case(edit rng, 5)
+    case = repeats.random_case(edit rng, 5)
     kinds.increment(match case.tracker(case.start).find_retry_plan(case.goal) {
       :found(plan) => "{min(Set.of(plan.steps.filter(step => step.is_repeat).map(step => step.stage)).size, 2)} repeats"
       else => "none"

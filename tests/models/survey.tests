@@ -1,7 +1,8 @@
 // A second model of a search, for devices with too many sets of states to try them all. It visits
 // each set that safe commands can lead to, and adds up the work as README.md defines it.
 import recovery { Goal }
-import ./model { Machine }
+import ../devices/numbered { Machine }
+import ./tracking
 
 pub data Survey { work: Int, fewest_commands: Int? }
 
@@ -16,16 +17,16 @@ pub fn of(machine: Machine, start: List<Int>, goal: Goal<Int>, groups: [List<Int
   while visited < sets.size {
     from = copy sets.key_at(visited)
     visited += 1
-    if model.is_met(goal, from) { continue }
+    if tracking.is_met(goal, from) { continue }
     for command in machine.commands {
       work += from.size
-      if not model.is_allowed(machine, from, command) { continue }
+      if not tracking.is_allowed(machine, from, command) { continue }
       work += machine.moves.count(move => move.command == command and from.has(move.from))
       var results = List<List<Int>>()
       for replies in groups {
-        landed = model.moved(driftless, from, command, replies)
+        landed = tracking.moved(driftless, from, command, replies)
         if landed.is_empty() { continue }
-        states = model.drifted(machine, landed)
+        states = tracking.drifted(machine, landed)
 
         // Drifts that lead out of a set are only followed the first time that moves land in it.
         if states == landed or drifted.add(landed) {
@@ -40,7 +41,7 @@ pub fn of(machine: Machine, start: List<Int>, goal: Goal<Int>, groups: [List<Int
     }
   }
 
-  goals = sets.filter(states => model.is_met(goal, states))
+  goals = sets.filter(states => tracking.is_met(goal, states))
   Survey { work, fewest_commands: rounds_to_solve(start, goals, options) }
 }
 

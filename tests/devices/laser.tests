@@ -1,4 +1,4 @@
-// Devices that several test files use.
+// A device whose states, commands and replies are variants, as most users' are.
 import recovery { Description, Drift, Move, Tracker }
 
 pub type State = idle | armed | running
@@ -33,30 +33,4 @@ pub fn laser_in(states: List<State>) -> Tracker<State, Command, Reply> {
   var tracker = Tracker.new(laser())
   tracker.report(:saw(states))
   tracker
-}
-
-// Černý's machine: a ring of states, where command 0 turns the ring and command 1 only moves state
-// 0 on. Its shortest sequence that leaves one state possible is known to have (size - 1)² commands.
-pub fn ring(size: Int) -> Tracker<Int, Int, Int> {
-  states = List.filled_by(size, state => state)
-  moves = states.flat_map(from => [
-    Move { from, command: 0, reply: 0, to: (from + 1) % size },
-    Move { from, command: 1, reply: 0, to: max(from, 1) },
-  ])
-
-  Tracker.new(Description { states, commands: [0, 1], replies: [0], moves })
-}
-
-// Only `probe` tells its two states apart.
-pub fn fuse(forbidden: List<(Text, Text)>) -> Tracker<Text, Text, Text> {
-  Tracker.new(Description {
-    states: ["live", "dead"],
-    commands: ["probe"],
-    replies: ["spark", "nothing"],
-    moves: [
-      Move { from: "live", command: "probe", reply: "spark", to: "live" },
-      Move { from: "dead", command: "probe", reply: "nothing", to: "dead" },
-    ],
-    forbidden,
-  })
 }

@@ -1,7 +1,11 @@
+// Plans and sequences for random devices, compared with two models.
 import random { Rng }
 import recovery { Goal, Plan, Search, Sequence, Tracker }
-import ./model { Machine, Simulated, one_of, some_of }
-import ./survey { Survey }
+import ./devices/at_random { Simulated, one_of, random_machine, random_machine_of_size, some_of }
+import ./devices/numbered { Machine }
+import ./models/every_set
+import ./models/survey { Survey }
+import ./models/tracking
 
 data Case { machine: Machine, start: List<Int>, goal: Goal<Int> }
 
@@ -10,7 +14,7 @@ type Way = plan | sequence
 data Found { length: Int, is_shortest: Bool }
 
 fn random_case(edit rng: Rng) -> Case {
-  machine = model.random_machine(edit rng)
+  machine = random_machine(edit rng)
   random_case_on(edit rng, machine)
 }
 
@@ -22,7 +26,7 @@ fn random_case_on(edit rng: Rng, machine: Machine) -> Case {
     :reach(some_states(edit rng, machine))
   }
 
-  Case { start: model.drifted(machine, start), goal, machine }
+  Case { start: tracking.drifted(machine, start), goal, machine }
 }
 
 fn some_states(edit rng: Rng, machine: Machine) -> List<Int> {
@@ -44,7 +48,7 @@ fn Case.groups(self, way: Way) -> List<List<Int>> {
 }
 
 fn Case.fewest_commands(self, way: Way) -> Int? {
-  model.fewest_commands(@machine, @start, @goal, @groups(way))
+  every_set.fewest_commands(@machine, @start, @goal, @groups(way))
 }
 
 fn Case.survey(self, way: Way) -> Survey { survey.of(@machine, @start, @goal, @groups(way)) }
@@ -54,14 +58,14 @@ fn Case.longest_branch(self, plan: Plan<Int, Int, Int>, position: Int, states: [
   step = plan.steps[position]
   expect step.possible.keys().sorted() == states
   command = step.action.command() else {
-    expect model.is_met(@goal, states)
+    expect tracking.is_met(@goal, states)
     return 0
   }
 
-  expect model.is_allowed(@machine, states, command)
+  expect tracking.is_allowed(@machine, states, command)
   var longest = 0
   for reply in @machine.replies {
-    after = model.moved(@machine, states, command, [reply])
+    after = tracking.moved(@machine, states, command, [reply])
     expect after.is_empty() == (step.action.next(reply) is none)
     if step.action.next(reply) is some(next) {
       longest = max(longest, 1 + @longest_branch(plan, next, after))
@@ -76,11 +80,11 @@ fn Case.longest_branch(self, plan: Plan<Int, Int, Int>, position: Int, states: [
 fn Case.length_of(self, sequence: Sequence<Int, Int, Int>) -> Int {
   var states = copy @start
   for command in sequence.commands {
-    expect model.is_allowed(@machine, states, command)
-    states = model.after(@machine, states, :delivered(command))
+    expect tracking.is_allowed(@machine, states, command)
+    states = tracking.after(@machine, states, :delivered(command))
   }
 
-  expect model.is_met(@goal, states) and sequence.final_states() == Set.of(states)
+  expect tracking.is_met(@goal, states) and sequence.final_states() == Set.of(states)
   sequence.commands.size
 }
 
@@ -158,7 +162,7 @@ test "the two models agree" (seed: u32) {
 test "on up to 16 states, impossible takes exactly the work of trying everything" (seed: u32) {
   var rng = random.new(seed)
   for size in 1..=16 {
-    machine = model.random_machine_of_size(edit rng, size)
+    machine = random_machine_of_size(edit rng, size)
     case = random_case_on(edit rng, machine)
     for way in Way.all {
       Survey { work, fewest_commands } = case.survey(way)

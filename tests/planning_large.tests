@@ -1,7 +1,7 @@
 // Devices with too many sets of states to explore them all.
 import random
 import recovery { Description, Move, Tracker }
-import ./model { Machine, numbers }
+import ./devices/numbered { Machine, numbers }
 
 // Each of 4 commands takes each state to a random one, with one of 2 replies. The moves are in
 // order of their states and then their commands.

@@ -1,10 +1,11 @@
-// Devices that make promises, which several test files use.
+// Small devices whose names are Texts, and a short way to write them down.
 import recovery { Description, Drift, Move, Tracker }
 
 pub type TextMove = Move<Text, Text, Text>
 pub type TextTracker = Tracker<Text, Text, Text>
 
-pub data Device {
+// A description and its promises, without the lists of names.
+pub data Sketch {
   moves: List<TextMove>,
   forbidden: List<(Text, Text)> = [],
   drifts: List<Drift<Text>> = [],
@@ -13,7 +14,7 @@ pub data Device {
 }
 
 // Its names are those that its moves use.
-pub fn Device.tracker(self) -> TextTracker {
+pub fn Sketch.tracker(self) -> TextTracker {
   description = Description {
     states: @moves.flat_map(move => [move.from, move.to]),
     commands: @moves.map(move => move.command),
@@ -26,7 +27,7 @@ pub fn Device.tracker(self) -> TextTracker {
   Tracker.with_promises(description, @passing, @setbacks)
 }
 
-pub fn Device.seen(self, states: List<Text>) -> TextTracker {
+pub fn Sketch.seen(self, states: List<Text>) -> TextTracker {
   var tracker = @tracker()
   tracker.report(:saw(states))
   tracker
@@ -46,12 +47,12 @@ pub fn aborts(states: List<Text>) -> List<TextMove> {
   states.map(state => move(state, "abort", "ok", "idle"))
 }
 
-pub fn job() -> Device {
-  Device { moves: aborts(["idle", "running"]) + status(["idle", "running"]) }
+pub fn job() -> Sketch {
+  Sketch { moves: aborts(["idle", "running"]) + status(["idle", "running"]) }
 }
 
-pub fn axis() -> Device {
-  Device {
+pub fn axis() -> Sketch {
+  Sketch {
     moves: status(["unhomed", "homing", "ready", "fault"]) + [
       move("unhomed", "home", "ok", "homing"),
       move("ready", "home", "ok", "homing"),
@@ -66,14 +67,28 @@ pub fn axis() -> Device {
   }
 }
 
-pub fn modem() -> Device {
+pub fn modem() -> Sketch {
   setbacks: List<TextMove> = [
     move("down", "dial", "busy", "down"),
     move("down", "dial", "no_carrier", "down"),
   ]
-  Device {
+  Sketch {
     moves: status(["down", "up"]) + [move("down", "dial", "connected", "up")] + setbacks,
     forbidden: [("up", "dial")],
     setbacks,
   }
+}
+
+// Only `probe` tells its two states apart.
+pub fn fuse(forbidden: List<(Text, Text)>) -> Tracker<Text, Text, Text> {
+  Tracker.new(Description {
+    states: ["live", "dead"],
+    commands: ["probe"],
+    replies: ["spark", "nothing"],
+    moves: [
+      Move { from: "live", command: "probe", reply: "spark", to: "live" },
+      Move { from: "dead", command: "probe", reply: "nothing", to: "dead" },
+    ],
+    forbidden,
+  })
 }

@@ -1,6 +1,9 @@
+// Tracking on random devices, compared with a model and with the true state.
 import random { Rng }
 import recovery { Report, Tracker }
-import ./model { Machine, Simulated, one_of, some_of }
+import ./devices/at_random { Simulated, one_of, random_machine, some_of }
+import ./devices/numbered { Machine }
+import ./models/tracking
 
 // Any report at all, whether or not it could be true.
 fn any_report(edit rng: Rng, machine: Machine) -> Report<Int, Int, Int> {
@@ -47,11 +50,11 @@ fn true_report(edit rng: Rng, edit device: Simulated) -> Report<Int, Int, Int> {
 
 test "the possible states and safe commands are exactly the model's" (seed: u32) {
   var rng = random.new(seed)
-  machine = model.random_machine(edit rng)
+  machine = random_machine(edit rng)
   var tracker = Tracker.new(machine), possible = copy machine.states
   for _ in 0..30 {
     report = any_report(edit rng, machine)
-    after = model.after(machine, possible, report)
+    after = tracking.after(machine, possible, report)
     if after.is_empty() {
       expect tracker.report(report) fails :contradiction(before) and before.sorted() == possible
       possible = machine.states
@@ -62,14 +65,14 @@ test "the possible states and safe commands are exactly the model's" (seed: u32)
 
     expect tracker.possible.keys().sorted() == possible
     for command in machine.commands {
-      expect tracker.is_safe(command) == model.is_allowed(machine, possible, command)
+      expect tracker.is_safe(command) == tracking.is_allowed(machine, possible, command)
     }
   }
 }
 
 test "true reports never fail, and never rule out the true state" (seed: u32) {
   var rng = random.new(seed)
-  machine = model.random_machine(edit rng)
+  machine = random_machine(edit rng)
   var tracker = Tracker.new(machine)
   var device = Simulated { machine, state: one_of(edit rng, machine.states) }
   for _ in 0..30 {
@@ -81,7 +84,7 @@ test "true reports never fail, and never rule out the true state" (seed: u32) {
 
 test "a command that may arrive late is covered by a gap after each report" (seed: u32) {
   var rng = random.new(seed)
-  machine = model.random_machine(edit rng)
+  machine = random_machine(edit rng)
   var tracker = Tracker.new(machine)
   var device = Simulated { machine, state: one_of(edit rng, machine.states) }
   late = one_of(edit rng, machine.commands)
@@ -96,7 +99,7 @@ test "a command that may arrive late is covered by a gap after each report" (see
 // The model keeps every report since the last failure, and runs them all again.
 fn replayed(machine: Machine, history: [Report<Int, Int, Int>]) -> List<Int> {
   var states = copy machine.states
-  for report in history { states = model.after(machine, states, report) }
+  for report in history { states = tracking.after(machine, states, report) }
   states
 }
 
@@ -105,9 +108,11 @@ fn is_still_since(machine: Machine, history: [Report<Int, Int, Int>], at: Int) -
   driftless = Machine { ..machine, drifts: [] }
   var before = replayed(machine, history[..at + 1])
   for report in history[at + 1..] {
-    after = model.after(machine, before, report)
+    after = tracking.after(machine, before, report)
     for state in before {
-      if model.after(driftless, [state], report) != after.filter(to => to == state) { return false }
+      if tracking.after(driftless, [state], report) != after.filter(to => to == state) {
+        return false
+      }
     }
 
     before = after
@@ -118,7 +123,7 @@ fn is_still_since(machine: Machine, history: [Report<Int, Int, Int>], at: Int) -
 
 test "a late reply gives what the model does with that reply in place of the timeout" (seed: u32) {
   var rng = random.new(seed)
-  machine = model.random_machine(edit rng)
+  machine = random_machine(edit rng)
   var tracker = Tracker.new(machine), history = List<Report<Int, Int, Int>>()
   var unanswered: Int? = none
   for _ in 0..60 {
@@ -152,7 +157,7 @@ test "a late reply gives what the model does with that reply in place of the tim
 
 test "a true late reply never rules out the true state, whatever came before it" (seed: u32) {
   var rng = random.new(seed)
-  machine = model.random_machine(edit rng)
+  machine = random_machine(edit rng)
   var tracker = Tracker.new(machine)
   var device = Simulated { machine, state: one_of(edit rng, machine.states) }
   for _ in 0..30 {
