@@ -1,55 +1,13 @@
 // Plans and sequences for random devices, compared with two models.
-import random { Rng }
-import recovery { Goal, Plan, Search, Sequence, Tracker }
-import ./devices/at_random { Simulated, one_of, random_machine, random_machine_of_size, some_of }
-import ./devices/numbered { Machine }
-import ./models/every_set
+import random
+import recovery { Plan, Search, Sequence, Tracker }
+import ./devices/at_random { Simulated, one_of, random_machine_of_size }
+import ./devices/cases { Case, Way, random_case, random_case_on }
 import ./models/survey { Survey }
 import ./models/tracking
 
-data Case { machine: Machine, start: List<Int>, goal: Goal<Int> }
-
-// What's searched for, and what the tests compare of one that's found.
-type Way = plan | sequence
+// What the tests compare of a way that's found.
 data Found { length: Int, is_shortest: Bool }
-
-fn random_case(edit rng: Rng) -> Case {
-  machine = random_machine(edit rng)
-  random_case_on(edit rng, machine)
-}
-
-fn random_case_on(edit rng: Rng, machine: Machine) -> Case {
-  start = if rng.below(2) == 0 { machine.states } else { some_states(edit rng, machine) }
-  goal: Goal<Int> = if rng.below(2) == 0 {
-    :identify
-  } else {
-    :reach(some_states(edit rng, machine))
-  }
-
-  Case { start: tracking.drifted(machine, start), goal, machine }
-}
-
-fn some_states(edit rng: Rng, machine: Machine) -> List<Int> {
-  some_of(edit rng, machine.states) + [one_of(edit rng, machine.states)]
-}
-
-fn Case.tracker(self) -> Tracker<Int, Int, Int> {
-  var tracker = Tracker.new(@machine)
-  tracker.report(:saw(@start))
-  tracker
-}
-
-// The groups of replies that a driver can tell apart.
-fn Case.groups(self, way: Way) -> List<List<Int>> {
-  match way {
-    :plan => @machine.replies.map(reply => [reply])
-    :sequence => [@machine.replies]
-  }
-}
-
-fn Case.fewest_commands(self, way: Way) -> Int? {
-  every_set.fewest_commands(@machine, @start, @goal, @groups(way))
-}
 
 fn Case.survey(self, way: Way) -> Survey { survey.of(@machine, @start, @goal, @groups(way)) }
 

@@ -1,9 +1,9 @@
 // Searches that allow repeats, on devices that are too large for the model.
 import random
 import recovery { Description, Drift, Move, Tracker }
+import ./devices/cases { random_promising_case }
 import ./devices/numbered { Machine, numbers }
 import ./devices/sketches { Sketch, axis, move, status }
-import ./models/repeats
 
 // Three axes as one device. A state is named like "ready homing fault", and a command like "home
 // 2".
@@ -140,7 +140,7 @@ test "copies of a wait and of its drift are paid for before they're followed" {
 test "random devices with cycles of many states get a verdict" (seed: u32) {
   var rng = random.new(seed)
   size = 7 + rng.below(30)
-  var case = repeats.random_case(edit rng, size)
+  var case = random_promising_case(edit rng, size)
 
   // Replies that name the new state keep the sets few.
   case.machine.replies = numbers(size)
@@ -151,5 +151,5 @@ test "random devices with cycles of many states get a verdict" (seed: u32) {
     )
   })
 
-  expect case.tracker(case.start).find_retry_plan(case.goal) is not :exhausted
+  expect case.tracker().find_retry_plan(case.goal) is not :exhausted
 }

@@ -1,8 +1,9 @@
 // Plans that may repeat for random devices, compared with a model.
 import random
 import recovery { RetryPlan }
+import ./devices/cases { Case, random_promising_case }
 import ./devices/numbered { numbers }
-import ./models/repeats { Case, reachable }
+import ./models/repeats { reachable }
 import ./models/tracking
 
 type IntPlan = RetryPlan<Int, Int, Int>
@@ -14,15 +15,17 @@ fn check_advice(case: Case, plan: IntPlan) {
   for bits in 1..(1 << case.machine.states.size) {
     states = case.machine.states.filter(state => (bits >> state) % 2 == 1)
     if tracking.drifted(case.machine, states) != states { continue }
-    advice = case.tracker(states).advise_retry(plan)
+    advice = case.tracker_in(states).advise_retry(plan)
     expect (advice is :done) == tracking.is_met(case.goal, states)
     if advice is :send(command) | :repeat(command) { commands[states] = command }
     if advice is :repeat(_) { repeated.add(states) }
     if advice is not :off_plan { allowed.add(states) }
   }
 
-  expect allowed.has(case.start) and not case.can_go_on_forever(commands)
-  next = Map.of_pairs(commands.map((states, command) => (states, case.results(states, command))))
+  expect allowed.has(case.start) and not repeats.can_go_on_forever(case, commands)
+  next = Map.of_pairs(
+    commands.map((states, command) => (states, repeats.results(case, states, command)))
+  )
   for states, command in commands {
     expect tracking.is_allowed(case.machine, states, command)
     later = reachable(next[states], after => next.get(after) else [])
@@ -51,15 +54,15 @@ test "with enough budget, a plan is found just when the model has one, and repea
 ) {
   var rng = random.new(seed)
   for size in 1..=6 {
-    case = repeats.random_case(edit rng, size)
-    fewest = case.fewest_commands()
-    search = case.tracker(case.start).find_retry_plan(case.goal)
+    case = random_promising_case(edit rng, size)
+    fewest = case.fewest_commands(:plan)
+    search = case.tracker().find_retry_plan(case.goal)
     :found(plan) = search else {
-      expect search is :impossible and not case.has_plan()
+      expect search is :impossible and not repeats.has_plan(case)
       continue
     }
 
-    expect case.has_plan() and plan.repeats() == (fewest is none)
+    expect repeats.has_plan(case) and plan.repeats() == (fewest is none)
     expect plan.max_commands() == fewest and plan.is_shortest == (fewest is not none)
     check_advice(case, plan)
     check_marks(case, plan)
@@ -69,10 +72,10 @@ test "with enough budget, a plan is found just when the model has one, and repea
 test "whatever the budget, the answer is true, and more never makes it worse" (seed: u32) {
   var rng = random.new(seed)
   size = 1 + rng.below(6)
-  case = repeats.random_case(edit rng, size)
-  tracker = case.tracker(case.start)
-  has_plan = case.has_plan()
-  fewest = case.fewest_commands()
+  case = random_promising_case(edit rng, size)
+  tracker = case.tracker()
+  has_plan = repeats.has_plan(case)
+  fewest = case.fewest_commands(:plan)
   var has_answered = false, best: Size? = none
   for budget in numbers(300) + numbers(30).map(count => 300 + 10 * count * count) {
     search = tracker.find_retry_plan(case.goal, budget)
@@ -94,8 +97,8 @@ test "whatever the budget, the answer is true, and more never makes it worse" (s
 test "the random devices have every kind of answer" {
   var rng = random.new(1), kinds = Map<Text, Int>()
   for _ in 0..1_000 {
-    case = repeats.random_case(edit rng, 5)
-    kinds.increment(match case.tracker(case.start).find_retry_plan(case.goal) {
+    case = random_promising_case(edit rng, 5)
+    kinds.increment(match case.tracker().find_retry_plan(case.goal) {
       :found(plan) => "{min(Set.of(plan.steps.filter(step => step.is_repeat).map(step => step.stage)).size, 2)} repeats"
       else => "none"
     })
