@@ -1,6 +1,6 @@
 // Searches through a great many sets of states, on devices whose answers and costs are known.
 import recovery { Description, Drift, Goal, Move, Search, Tracker }
-import ./devices/numbered { Machine, numbers }
+import ./devices/numbered { Machine, countdown, numbers }
 
 type Verdict = found | impossible | exhausted
 
@@ -66,11 +66,8 @@ test "each drift that's followed costs a unit" {
 
 test "a way is found as soon as the budget pays for each of its commands" {
   length = each(1, 20, 3_000)
-  states = numbers(length + 1)
-  moves = states.map(from => Move { from, command: 0, reply: 0, to: max(from - 1, 0) })
-  countdown = Machine { states, commands: [0], replies: [0], moves }
-  expect verdict(countdown, [length], :reach([0]), 2 * length) == :found
-  expect verdict(countdown, [length], :reach([0]), 2 * length - 1) == :exhausted
+  expect verdict(countdown(length), [length], :reach([0]), 2 * length) == :found
+  expect verdict(countdown(length), [length], :reach([0]), 2 * length - 1) == :exhausted
 }
 
 test "the largest budget works" {

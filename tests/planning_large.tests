@@ -1,7 +1,7 @@
 // Devices with too many sets of states to explore them all.
 import random
 import recovery { Description, Move, Tracker }
-import ./devices/numbered { Machine, numbers }
+import ./devices/numbered { Machine, countdown, numbers }
 
 // Each of 4 commands takes each state to a random one, with one of 2 replies. The moves are in
 // order of their states and then their commands.
@@ -65,9 +65,7 @@ test "a short way is found even if smaller sets lead into an endless maze" {
 }
 
 test "a plan can be thousands of commands long" {
-  states = numbers(5_000)
-  moves = states.map(from => Move { from, command: 0, reply: 0, to: max(from - 1, 0) })
-  var tracker = Tracker.new(Description { states, commands: [0], replies: [0], moves })
+  var tracker = Tracker.new(countdown(4_999))
   tracker.report(:saw([4_999]))
   :found(plan) = tracker.find_plan(:reach([0])) else panic("there's a plan")
   expect plan.max_commands() == 4_999 and plan.is_shortest

@@ -3,27 +3,7 @@ import random
 import recovery { Move, Tracker }
 import ./devices/at_random { one_of }
 import ./devices/numbered { Machine, numbers }
-
-// These are the commands, and the replies that don't name a position.
-const ask = 0
-const next = 1
-const ok = -1
-const jammed = -2
-
-fn wheel(size: Int) -> Machine {
-  moves = numbers(size).flat_map(from => [
-    Move { from, command: ask, reply: from, to: from },
-    Move { from, command: next, reply: ok, to: (from + 1) % size },
-    Move { from, command: next, reply: jammed, to: from },
-  ])
-
-  Machine {
-    states: numbers(size),
-    commands: [ask, next],
-    replies: numbers(size) + [ok, jammed],
-    moves,
-  }
-}
+import ./devices/wheel { ask, jammed, next, ok, wheel }
 
 // Each jam is a setback, except where the wheel may be stuck.
 fn tracker_of(machine: Machine, stuck_at: Int? = none) -> Tracker<Int, Int, Int> {
