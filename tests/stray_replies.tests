@@ -14,7 +14,9 @@ test "a busy that could answer either of two dials doesn't make it safe to dial 
   var tracker = modem().seen(["down"])
   tracker.report(:replied("dial", "busy"))
   tracker.report(:timed_out("dial"))
-  if should_hand_in([:answered, :timed_out]) { tracker.report_late("dial", "busy") }
+
+  // The driver drops it, so the tracker never hears of it.
+  expect not should_hand_in([:answered, :timed_out])
   expect tracker.possible == Set.of<Text>(["down", "up"]) and not tracker.is_safe("dial")
 }
 
@@ -22,7 +24,8 @@ test "a busy that's known to answer the second dial is taken" {
   var tracker = modem().seen(["down"])
   tracker.report(:replied("dial", "busy"))
   tracker.report(:timed_out("dial"))
-  if should_hand_in([:timed_out]) { tracker.report_late("dial", "busy") }
+  expect should_hand_in([:timed_out])
+  tracker.report_late("dial", "busy")
   expect tracker.state() == "down"
 }
 
