@@ -78,13 +78,11 @@ pub fn position_for<S: Key + Copy + Owned, C: Key + Copy + Owned, R: Key + Copy 
         and steps[question].allows_for(possible)
     }
 
-    if first is some(nearest) and step.rank() > steps[nearest].rank() { continue }
-    if not step.allows_for(possible) { continue }
-    is_tie = first is some(nearest) and step.rank() == steps[nearest].rank()
-    if not is_tie {
+    if first is some(nearest) and step.rank() >= steps[nearest].rank() {
+      is_tie = step.rank() == steps[nearest].rank() and step.allows_for(possible)
+      if is_tie and is_question(device, goal, step.command(), possible) { last_question = position }
+    } else if step.allows_for(possible) {
       (first, last_question) = (position, none)
-    } else if is_question(device, goal, step.command(), possible) {
-      last_question = position
     }
   }
 
