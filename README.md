@@ -153,9 +153,8 @@ Send the command, report what came of it, and ask again. A plan supposes that it
 arrive, so after a timeout or a gap it may no longer apply. On `:off_plan`, search again.
 
 **Count every command that you send, and give up at a limit of your own.** A plan's `max_commands()`
-only holds while each command arrives and you report its reply. Timeouts can keep the advice at
-`:send` for good, whatever that maximum says, and even a link that only loses some messages can make
-a run far longer.
+supposes that nothing is lost. Timeouts can keep the advice at `:send` for good, whatever that maximum
+says, and even a link that only loses some messages can make a run far longer.
 
 A sequence's `commands` are only safe if each one arrives. Where one may be lost, follow
 `sequence.plan` with `advise`, which stays safe whatever you've reported.
@@ -336,7 +335,7 @@ These figures were measured, and bench/main.stet repeats those for random device
 | Planning to turn a wheel that may jam | It took about 30 units for each position. |
 | Planning to poll a timer that tells its seconds | It took about 15 units for each state that the plan's steps list, or 230,000 for three minutes. |
 | Finding a plan of 500,000 steps | It took 0.5 s and 400 MB. Each step has a copy of its states, so long names take more. |
-| Resetting a stepper of 4,096 positions from an unknown one | Finding the sequence took about a second, and following it with `advise` took over four minutes. |
+| Resetting a stepper of 4,096 positions from an unknown one | Finding the sequence took a second or two on a larger budget, and following it with `advise` took several minutes. |
 
 ## What's proved
 These hold if the description and the reports are accurate. Two mistakes are easy to make, and either
